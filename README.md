@@ -1,0 +1,3 @@
+# Anywhere Will Do
+
+A word race for hitchhikers, served over TCP. SPEC.md describes it.

@@ -1,0 +1,60 @@
+// The state that all connections share: the rooms, and what each player has yet to be sent.
+// A change runs on a draft, so one that's refused or panics leaves everything as it was.
+import shared_state { SharedState, Table, Tx, Visitor }
+import tasks
+import ./refusal { Refusal }
+import ./room { Notice, Room }
+
+pub const max_outbox_size = 64 << 10  // A player who falls further behind is disconnected.
+const output_added = tasks.Notify.new()
+
+pub shared port Shared = SharedState<Hub>
+
+// A name is only unique within its room.
+pub data Player { room: Text, name: Text }
+
+// Wakes the player's connection when there's something to send.
+pub fn Player.notify(self) -> tasks.Notify { output_added.derive_from_text("{@room} {@name}") }
+
+// If `is_last` is set, the connection ends once the text is sent.
+pub data Outbox { text: Text = "", is_last: Bool = false }
+
+pub type Hub { rooms: Table<Text, Room> = Table(), outboxes: Table<Player, Outbox> = Table() }
+
+fn Hub.visit_tables(edit self, edit visitor: Visitor) {
+  @rooms.visit(edit visitor)
+  @outboxes.visit(edit visitor)
+}
+
+pub fn new() -> SharedState<Hub> { shared_state.new(Hub {}, Hub.visit_tables) }
+
+pub fn Hub.join(edit self, edit tx: Tx, player: Player) fails Refusal {
+  notices = @rooms.get_or_insert(player.room, Room()).join(player.name)
+  @outboxes.put(player, Outbox {})
+  @deliver(edit tx, player.room, notices)
+}
+
+pub fn Hub.leave(edit self, edit tx: Tx, player: Player) {
+  @outboxes.remove(player)
+  notices = @rooms.at_to_edit(player.room).leave(player.name)
+  @deliver(edit tx, player.room, notices)
+  if @rooms.at(player.room).members.is_empty() { @rooms.remove(player.room) }
+}
+
+pub fn Hub.has_output(self, player: Player) -> Bool { @outboxes.at(player).text != "" }
+
+pub fn Hub.take_outbox(edit self, player: Player) -> Outbox {
+  replace(edit @outboxes.at_to_edit(player), Outbox {})
+}
+
+fn Hub.deliver(edit self, edit tx: Tx, room_name: Str, notices: [Notice]) {
+  for notice in notices {
+    player = Player { room: room_name, name: notice.to }
+    edit outbox = @outboxes.at_to_edit(player)
+    if outbox.is_last { continue }
+    outbox.is_last = outbox.text.size + notice.text.size > max_outbox_size
+    outbox.text.add(if outbox.is_last { "Sorry, you fell too far behind." } else { notice.text })
+    outbox.text.add("\n")
+    tx.wake_all(player.notify())
+  }
+}

@@ -1,0 +1,103 @@
+// Handles one connection. Only this task writes to its socket, so a slow client delays nobody else.
+import net
+import shared_state
+import tasks
+import server/config
+import server/listener
+import ./command
+import ./hub { Player, Shared }
+import ./refusal { Refusal }
+
+const max_line_size = 256
+const member_idle_timeout = 2h  // long enough to watch the slowest race in silence
+const greeting = "ANYWHERE WILL DO, a word race to the coast.\nType: join NAME [ROOM]\n"
+const farewell = "Safe travels.\n"
+
+pub const options: listener.Options = listener.Options {
+  shutdown_timeout: 4s,
+  idle_timeout: 5m,
+  files_per_connection: 0,
+  memory_per_connection: 2 * hub.max_outbox_size,
+  limits: tasks.Limits { cpu: :per_slice(10s), memory: 4 << 20 },
+}
+
+// However the connection ends, its Member is dropped, which takes the player out of their room.
+unique type Member { player: Player } cleanup leave(player)
+
+fn leave(player: Player) {
+  shared_state.change(Shared, (state, tx) => state.leave(edit tx, player))
+}
+
+fn join(player: Player) -> Member fails Refusal {
+  if not config.has_memory_for_growth() { fail Refusal.server_full }
+  shared_state.change(Shared, (state, tx) => state.join(edit tx, player))
+  Member { player }
+}
+
+pub fn handle_connection(edit connection: listener.Connection) {
+  connection.send(greeting)
+  member = admit(edit connection) else return
+  connection.idle_timeout = member_idle_timeout
+  serve_member(edit connection, member)
+}
+
+// Reads lines until the client has joined a room. Returns none if the connection should end.
+fn admit(edit connection: listener.Connection) -> Member? {
+  loop {
+    connection.mark_idle()
+    line = connection.read_line(max_line_size)
+    if line.trim().is_empty() { continue }
+    {
+      match command.parse(line) {
+        :join(name, room) => return join(Player { room, name })
+        :quit => {
+          connection.send(farewell)
+          return none
+        }
+      }
+    } catch Refusal(reason) {
+      connection.send(apology(reason))
+
+      // The client may be speaking some other protocol.
+      if reason is :unknown_command { return none }
+    }
+  }
+}
+
+fn serve_member(edit connection: listener.Connection, member: Member) {
+  player = member.player
+  loop {
+    outbox = shared_state.change(Shared, (state, _) => state.take_outbox(player))
+    connection.send(outbox.text)
+    if outbox.is_last { return }
+
+    connection.mark_idle()
+    line = connection.read_line_or(
+      max_line_size,
+      player.notify(),
+      () => shared_state.read(Shared, state => state.has_output(player)),
+    ) else continue
+    if line.trim().is_empty() { continue }
+    {
+      match command.parse(line) {
+        :join(_, _) => fail Refusal.already_joined
+        :quit => return connection.send(farewell)
+      }
+    } catch Refusal(reason) {
+      connection.send(apology(reason))
+    }
+  }
+}
+
+fn apology(reason: Refusal) -> Text { "Sorry, {reason.explanation()}.\n" }
+
+// The listener calls this whenever a connection ends, unless handle_connection returned normally.
+pub fn send_goodbye(socket: net.Conn, reason: listener.EndReason) {
+  match reason {
+    :full => _ = Net.write(socket, apology(:server_full))
+    :too_long => _ = Net.write(socket, "Sorry, that line is too long.\n")
+    :idle => _ = Net.write(socket, "Sorry, you were silent for too long.\n")
+    :draining => _ = Net.write(socket, "Sorry, the server is shutting down.\n")
+    :stopped(_) | :closed | :aborted => {}
+  }
+}
