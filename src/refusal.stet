@@ -1,6 +1,7 @@
 // Each reason to refuse a player's command, and how it's explained to them.
 import ./command
 import ./room
+import ./sign
 
 pub type Refusal =
   | unknown_command
@@ -9,6 +10,8 @@ pub type Refusal =
   | room_full
   | server_full
   | already_joined
+  | too_many_letters_back
+  | not_crossed_out
 
 pub fn Refusal.explanation(self) -> Text {
   match self {
@@ -18,5 +21,7 @@ pub fn Refusal.explanation(self) -> Text {
     :room_full => "that room has {room.max_members} hitchhikers already. Try: join NAME ROOM"
     :server_full => "the server is full"
     :already_joined => "you've already joined a room"
+    :too_many_letters_back => "you get only {sign.max_letters_back} letters back"
+    :not_crossed_out => "each number has to be a different crossed-out letter's"
   }
 }

@@ -1,0 +1,105 @@
+// A cardboard sign. Its letters are written once, and after that only the crossings change.
+// A "place" is a letter's position, counted from 0 here and from 1 in what players see.
+import ./refusal { Refusal }
+import ./road_map { Town }
+
+pub const max_letters = 14
+pub const max_letters_back = 3
+
+pub type Sign { pub readonly letters: Text, pub readonly is_crossed: List<Bool> }
+  claim @is_crossed.size == @letters.size
+  // The letters never change, so neither does their order.
+  claim every method { @letters == old @letters }
+
+pub fn Sign.new(letters: Str) -> Sign {
+  claim result.letters == letters and not result.is_crossed.has(true)
+
+  Sign { letters, is_crossed: List.filled(letters.size, false) }
+}
+
+// What it means to spell: the places run from left to right, none of them is crossed out, and they
+// hold the word's letters.
+pub spec fn Sign.spells_at(self, places: [Int], word: [u8]) -> Bool {
+  places.size == word.size
+    and (every i in 1..places.size { places[i - 1] < places[i] })
+    and every i, place in places {
+      0 <= place < @letters.size and not @is_crossed[place] and @letters.bytes[place] == word[i]
+    }
+}
+
+pub spec fn Sign.can_spell(self, word: [u8]) -> Bool {
+  any places: List<Int> { @spells_at(places, word) }
+}
+
+// Returns the leftmost places that spell `word`.
+pub fn Sign.find(self, word: [u8]) -> List<Int>? {
+  claim if result is some(places) { @spells_at(places, word) }
+  claim (result is not none) == @can_spell(word)
+
+  var found = List<Int>()
+  for place, letter in @letters.bytes {
+    invariant found.size <= word.size and @spells_at(found, word[..found.size])
+    invariant every earlier in found { earlier < place }
+
+    // No way of spelling the word gets ahead of this one.
+    invariant every other: List<Int> {
+      if @spells_at(other, word) and found.size < word.size { other[found.size] >= place }
+    }
+
+    if not @is_crossed[place] and word.get(found.size) == letter { found.push(place) }
+  }
+
+  if found.size == word.size { found } else { none }
+}
+
+pub fn Sign.spelled_towns(self, towns: [Town]) -> List<Town> {
+  claim every town in towns {
+    if @can_spell(town.name.bytes) { result.has(town) }
+  }
+
+  claim every town in result { towns.has(town) and @can_spell(town.name.bytes) }
+
+  towns.filter(town => @find(town.name) is not none)
+}
+
+// Checks places that a player chose.
+pub fn Sign.reads(self, places: [Int], word: [u8]) -> Bool {
+  claim result == @spells_at(places, word)
+
+  if places.size != word.size { return false }
+  for i, place in places {
+    invariant @spells_at(places[..i], word[..i])
+
+    if @letters.get(place) != word[i] or @is_crossed[place] { return false }
+    if i > 0 and place <= places[i - 1] { return false }
+  }
+
+  true
+}
+
+pub fn Sign.cross_out_all_but(edit self, places: [Int]) {
+  claim every place in 0..@letters.size {
+    @is_crossed[place] == ((old @is_crossed)[place] or not places.has(place))
+  }
+
+  @is_crossed = List.filled_by(@letters.size, place => @is_crossed[place] or not places.has(place))
+}
+
+pub spec fn Sign.crossed_count(self) -> Int { @is_crossed.count(is_crossed => is_crossed) }
+
+// Rubs out the crossings at `places`, or else changes nothing.
+pub fn Sign.take_back(edit self, places: [Int]) fails Refusal {
+  claim @crossed_count() >= (old self).crossed_count() - 3
+  claim if fails { self == old self }
+
+  if places.size > max_letters_back { fail Refusal.too_many_letters_back }
+  var is_crossed = copy @is_crossed
+  for done, place in places {
+    invariant is_crossed.count(each => each) == @crossed_count() - done
+
+    if is_crossed.get(place) != true { fail Refusal.not_crossed_out }
+    is_crossed[place] = false
+  }
+
+  @is_crossed = is_crossed
+}
