@@ -18,9 +18,15 @@ const rows: List<Row> = [
   Row { town_count: 3, names: "SALTERN MARLSEA TARNSEA SELMORE MALTSEA MORNSEA SALMERE ALSTONE" },
 ]
 
+const coast_row = rows.size - 1
+
 // Column 0 is the middle of the map, and neighbors in a row are two columns apart.
 // `miles` is the distance to the coast.
 pub data Town { name: Text, row: Int, column: Int, miles: Int }
+  where 0 <= row <= coast_row
+    and row_miles(row) - max_detour <= miles <= row_miles(row) + max_detour
+
+fn row_miles(row: Int) -> Int { (coast_row - row) * miles_per_row }
 
 pub fn Town.is_on_coast(self) -> Bool { @miles == 0 }
 
@@ -35,11 +41,10 @@ pub type RoadMap { pub readonly towns: List<Town> }
 pub fn RoadMap.new(edit rng: Rng) -> RoadMap {
   var towns = List<Town>()
   for row, plan in rows {
-    rows_to_coast = rows.size - 1 - row
     for index, name in rng.sample(plan.names.words().list(), plan.town_count) {
-      detour = if rows_to_coast == 0 { 0 } else { rng.between(-max_detour, max_detour) }
+      detour = if row == coast_row { 0 } else { rng.between(-max_detour, max_detour) }
       column = 2 * index + 1 - plan.town_count
-      towns.push(Town { name, row, column, miles: rows_to_coast * miles_per_row + detour })
+      towns.push(Town { name, row, column, miles: row_miles(row) + detour })
     }
   }
 

@@ -3,7 +3,7 @@ fn Sign.names(self) -> List<Text> {
     name,
     row: 1,
     column: 0,
-    miles: 10,
+    miles: 100,
   })
 
   @spelled_towns(towns).map(town => town.name)

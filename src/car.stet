@@ -1,0 +1,64 @@
+// The cars that pull up, and which towns their drivers accept.
+import random { Rng }
+import ./road_map { RoadMap, Town }
+
+const cars_per_town = 3
+const min_stops = 2
+pub const max_stops = 3
+const seat_counts = [1, 1, 2]
+const looks: List<Text> = ["red", "blue", "green", "rusty", "muddy", "dented", "shiny", "wheezing"]
+const kinds: List<Text> = ["van", "hearse", "pickup", "camper", "coupe", "milk truck", "tractor"]
+
+// A hitchhiker who stands in `from` and shows `to`.
+pub data Request { rider: Text, from: Town, to: Town }
+
+pub type Car {
+  pub readonly description: Text,
+  pub readonly seats: Size,
+  pub readonly at: Town,
+  pub readonly ahead: List<Town>,  // the rest of the route, which is secret until the car leaves
+  known_stop: Int,                 // the index of the one stop that the driver mentions
+}
+  claim every stop in @ahead { stop.miles < @at.miles }
+
+pub fn pull_up(map: RoadMap, town: Town, edit rng: Rng) -> List<Car> {
+  require not town.is_on_coast()
+
+  var cars = List<Car>()
+  for kind in rng.sample(kinds, cars_per_town) {
+    ahead = plan_route(map, town, edit rng)
+    cars.push(Car {
+      description: "{looks[rng.below(looks.size)]} {kind}",
+      seats: seat_counts[rng.below(seat_counts.size)],
+      at: town,
+      known_stop: rng.below(ahead.size),
+      ahead,
+    })
+  }
+
+  cars
+}
+
+// The route ends early if it reaches the coast.
+fn plan_route(map: RoadMap, start: Town, edit rng: Rng) -> List<Town> {
+  claim every stop in result { stop.miles < start.miles }
+
+  var route = List<Town>(), town = start
+  for _ in 0..rng.between(min_stops, max_stops) {
+    onward = map.next_towns(town)
+    if onward.is_empty() { break }
+    town = onward[rng.below(onward.size)]
+    route.push(town)
+  }
+
+  route
+}
+
+// What hitchhikers may know of the route, with none for each secret stop.
+pub fn Car.known_route(self) -> List<Town?> {
+  List.filled_by(@ahead.size, stop => if stop == @known_stop { @ahead[stop] } else { none })
+}
+
+pub fn Car.accepts(self, request: Request) -> Bool {
+  request.from == @at and @ahead.has(request.to)
+}

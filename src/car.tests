@@ -1,0 +1,26 @@
+test "a car follows the roads, and its driver mentions one true stop" (seed: u64) {
+  var rng = random.new(seed)
+  map = RoadMap(edit rng)
+  for town in map.towns.filter(town => not town.is_on_coast()) {
+    cars = pull_up(map, town, edit rng)
+    expect Set.of(cars.map(car => car.description)).size == 3
+    for car in cars {
+      route = [town] + car.ahead
+      expect route.size is 3 | 4 or (route.size == 2 and route[1].is_on_coast())
+      expect car.known_route().count(stop => stop is not none) == 1
+      for i, stop in car.ahead {
+        expect map.next_towns(route[i]).has(stop)
+        expect (car.known_route()[i] else stop) == stop
+      }
+    }
+  }
+}
+
+test "a driver accepts only towns ahead, from someone who is beside the car" {
+  var rng = random.new(1)
+  map = RoadMap(edit rng)
+  here = map.towns[1]
+  car = pull_up(map, here, edit rng)[0]
+  expect map.towns.filter(to => car.accepts(Request { rider: "ann", from: here, to })) == car.ahead
+  expect not car.accepts(Request { rider: "ann", from: map.start(), to: car.ahead[0] })
+}
