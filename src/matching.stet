@@ -52,6 +52,7 @@ pub fn match_riders(requests: [Request], cars: [Car]) -> Rides {
 
 // Seats one more rider, in an empty seat or else in the seat of someone who can be seated
 // elsewhere. `tried` has the riders whom this search has already tried to seat.
+// allow(may-not-terminate): each call adds a rider to `tried`, and none is tried twice
 fn with_rider(
   rides: Rides,
   rider: Int,

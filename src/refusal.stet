@@ -1,5 +1,6 @@
 // Each reason to refuse a player's command, and how it's explained to them.
 import ./command
+import ./race
 import ./room
 import ./sign
 
@@ -12,6 +13,16 @@ pub type Refusal =
   | already_joined
   | too_many_letters_back
   | not_crossed_out
+  | not_racing
+  | not_your_turn
+  | sign_expected
+  | request_expected
+  | letters_back_expected
+  | bad_letters
+  | too_few_towns
+  | no_such_town
+  | cannot_spell
+  | not_a_town
 
 pub fn Refusal.explanation(self) -> Text {
   match self {
@@ -23,5 +34,15 @@ pub fn Refusal.explanation(self) -> Text {
     :already_joined => "you've already joined a room"
     :too_many_letters_back => "you get only {sign.max_letters_back} letters back"
     :not_crossed_out => "each number has to be a different crossed-out letter's"
+    :not_racing => "you aren't in a race right now"
+    :not_your_turn => "it isn't your turn"
+    :sign_expected => "it's time to write your sign. Type: write LETTERS, then: ready"
+    :request_expected => "it's time to ask for a ride. Type: show TOWN, or: pass"
+    :letters_back_expected => "it's time to take letters back. Type: back NUMBERS, or: pass"
+    :bad_letters => "a sign holds up to {sign.max_letters} letters, A to Z"
+    :too_few_towns => "a sign has to spell at least {race.min_towns} towns"
+    :no_such_town => "there's no such town on the map"
+    :cannot_spell => "your sign can't spell that town now"
+    :not_a_town => "those numbers don't spell a town, left to right, in letters you still have"
   }
 }

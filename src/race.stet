@@ -1,0 +1,219 @@
+// The rules of one race. Everyone writes a sign. Then in each round cars pull up, the hitchhikers
+// ask for rides in turn, the cars leave, and those who asked take a few letters back.
+import random { Rng }
+import ./car { Car, Request }
+import ./matching { Rides }
+import ./refusal { Refusal }
+import ./road_map { RoadMap, Town }
+import ./sign { Sign }
+
+pub const last_round = 8
+pub const min_towns = 3
+
+pub type Phase = writing | asking | taking_back | over
+
+pub type Move =
+  | write(letters: Text)
+  | ready
+  | show(town_name: Text)
+  | show_places(List<Int>)
+  | take_back(List<Int>)
+  | pass
+
+pub type Event =
+  | began
+  | sign_changed(name: Text)
+  | got_ready(name: Text)
+  | cars_pulled_up
+  | turn_came(name: Text)
+  | asked(Request)
+  | passed(name: Text)
+  | cars_left(cars: List<Car>, requests: List<Request>, rides: Rides)
+  | letters_due
+  | finished
+
+pub data Hitchhiker { town: Town, sign: Sign }
+
+pub type Race {
+  rng: Rng,
+  pub readonly map: RoadMap,
+  pub readonly hitchhikers: Map<Text, Hitchhiker>,
+  pub readonly phase: Phase = :writing,
+  pub readonly awaited: List<Text>,  // who has yet to act in this phase, in order of turn
+  pub readonly round: Int = 0,
+  pub readonly cars: List<Car> = [],
+  pub readonly requests: List<Request> = [],
+}
+  claim every request in @requests { @hitchhikers.get(request.rider)?.town == request.from }
+  // Nobody is ever set back, and once the writing is over nobody's letters change.
+  claim every method {
+    (old @phase is :writing or @phase is not :writing) and every name, now in @hitchhikers {
+      (old @hitchhikers).get(name) is some(before)
+        and now.town.miles <= before.town.miles
+        and (old @phase is :writing or now.sign.letters == before.sign.letters)
+    }
+  }
+
+pub fn Race.new(names: [Text], seed: u64) -> Race {
+  var rng = random.new(seed)
+  map = RoadMap(edit rng)
+  hitchhiker = Hitchhiker { town: map.start(), sign: spare_sign(map) }
+  Race { rng, hitchhikers: Map.of(names, name => (name, hitchhiker)), map, awaited: copy names }
+}
+
+// The sign of anyone who doesn't write their own. It lists the first towns down one road.
+fn spare_sign(map: RoadMap) -> Sign {
+  var letters = "", town = map.start()
+  for _ in 0..min_towns {
+    town = map.next_towns(town)[0]
+    letters.add(town.name)
+  }
+
+  Sign(letters)
+}
+
+fn checked_sign(letters: Str, map: RoadMap) -> Sign fails Refusal {
+  if letters.size > sign.max_letters { fail Refusal.bad_letters }
+  if not letters.bytes.all(byte => byte is 'A'..='Z') { fail Refusal.bad_letters }
+  written = Sign(letters)
+  if written.spelled_towns(map.towns).size < min_towns { fail Refusal.too_few_towns }
+  written
+}
+
+pub fn Race.may_act(self, name: Str) -> Bool {
+  if @phase is :asking { @awaited.first() == name } else { @awaited.has(name) }
+}
+
+pub fn Race.play(edit self, name: Str, move: Move) -> List<Event> fails Refusal {
+  may_act = @may_act(name)
+  edit hitchhiker = @hitchhikers.get(name) else fail Refusal.not_racing
+  if not may_act { fail Refusal.not_your_turn }
+  event: Event = match (@phase, move) {
+    (:writing, :write(letters)) => {
+      hitchhiker.sign = checked_sign(letters, @map)
+      return [:sign_changed(name)]  // They may write it again until they're ready.
+    }
+    (:writing, :ready) => :got_ready(name)
+    (:writing, _) => fail Refusal.sign_expected
+    (:asking, :show(town_name)) => {
+      town = @map.town_named(town_name) else fail Refusal.no_such_town
+      places = hitchhiker.sign.find(town.name) else fail Refusal.cannot_spell
+      @ask(name, town, places)
+    }
+    (:asking, :show_places(places)) => {
+      town = @map.towns.first_where(town => hitchhiker.sign.reads(places, town.name))
+        else fail Refusal.not_a_town
+      @ask(name, town, places)
+    }
+    (:asking, :pass) => :passed(name)
+    (:asking, _) => fail Refusal.request_expected
+    (:taking_back, :take_back(places)) => {
+      hitchhiker.sign.take_back(places)
+      :sign_changed(name)
+    }
+    (:taking_back, :pass) => :passed(name)
+    (:taking_back, _) => fail Refusal.letters_back_expected
+    (:over, _) => fail Refusal.not_racing
+  }
+
+  [event] + @stop_awaiting(name)
+}
+
+pub fn Race.leave(edit self, name: Str) -> List<Event> {
+  @requests.retain(request => request.rider != name)
+  @hitchhikers.retain((each, _) => each != name)
+  if @hitchhikers.is_empty() { @finish() } else { @stop_awaiting(name) }
+}
+
+fn Race.ask(edit self, name: Str, town: Town, places: [Int]) -> Event {
+  // Nobody asks for a town that their sign doesn't spell.
+  proved require @hitchhikers.get(name) is some(asker)
+    and asker.sign.spells_at(places, town.name.bytes)
+
+  edit hitchhiker = @hitchhikers.get(name) else panic("only a hitchhiker can ask")
+  hitchhiker.sign.cross_out_all_but(places)
+  request = Request { rider: name, from: hitchhiker.town, to: town }
+  @requests.push(request)
+  :asked(request)
+}
+
+// Moves the race on, if it was waiting for `name`.
+fn Race.stop_awaiting(edit self, name: Str) -> List<Event> {
+  could_act = @may_act(name)
+  @awaited.retain(each => each != name)
+  if not could_act { return [] }
+  if @awaited.first() is some(next) {
+    return if @phase is :asking { [:turn_came(next)] } else { [] }
+  }
+
+  if @phase is :asking { @end_round() } else { @begin_round() }
+}
+
+fn Race.begin_round(edit self) -> List<Event> {
+  @round += 1
+  @phase = :asking
+  for town in @map.towns {
+    if @hitchhikers.any((_, hitchhiker) => hitchhiker.town == town) {
+      @cars.append(car.pull_up(@map, town, edit @rng))
+    }
+  }
+
+  // Whoever asks first has the first right to a seat, so that turn goes around.
+  names = @hitchhikers.keys()
+  first = (@round - 1) % names.size
+  @awaited = names[first..] + names[..first]
+  [:cars_pulled_up, :turn_came(names[first])]
+}
+
+fn Race.end_round(edit self) -> List<Event> {
+  askers = @requests.map(request => request.rider)
+  departure = @drive_off()
+  has_arrival = @hitchhikers.any((_, hitchhiker) => hitchhiker.town.is_on_coast())
+  if has_arrival or @round == last_round { return [departure] + @finish() }
+  if askers.is_empty() { return [departure] + @begin_round() }
+  @phase = :taking_back
+  @awaited = askers
+  [departure, :letters_due]
+}
+
+fn Race.drive_off(edit self) -> Event {
+  // Whoever has moved was given a seat, in a car that was going to the town that they asked for.
+  claim result is :cars_left(_, _, rides)
+    and matching.is_allowed(rides, old @requests, old @cars)
+    and every name, now in @hitchhikers {
+      (old @hitchhikers).get(name)?.town == now.town or any index, request in old @requests {
+        request.rider == name and request.to == now.town and rides[index] is not none
+      }
+    }
+
+  rides = matching.match_riders(@requests, @cars)
+  for index, request in @requests {
+    edit rider = @hitchhikers.get(request.rider) else panic("a request leaves with its rider")
+    if rides[index] is not none { rider.town = request.to }
+  }
+
+  :cars_left(replace(edit @cars, []), replace(edit @requests, []), rides)
+}
+
+fn Race.finish(edit self) -> List<Event> {
+  @phase = :over
+  @awaited.clear()
+  [:finished]
+}
+
+// Everyone who is nearest the coast. At the end of the race they share the win.
+pub fn Race.leaders(self) -> List<Text> {
+  claim every name in result { @hitchhikers.has(name) }
+  claim every name, hitchhiker in @hitchhikers {
+    result.has(name) == every _, other in @hitchhikers { hitchhiker.town.miles <= other.town.miles }
+  }
+
+  var leaders = List<Text>()
+  for name, hitchhiker in @hitchhikers {
+    if not @hitchhikers.any((_, other) => other.town.miles < hitchhiker.town.miles) {
+      leaders.push(name)
+    }
+  }
+
+  leaders
+}
