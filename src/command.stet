@@ -1,10 +1,13 @@
 // Reads the lines that players type. Case doesn't matter.
+import ./race { Move }
 import ./refusal { Refusal }
+import ./sign
 
 pub const max_name_size = 12
 const default_room = "layby"
 
-pub type Command = join(name: Text, room: Text) | quit
+pub type Command = join(name: Text, room: Text) | quit | in_room(RoomCommand)
+pub type RoomCommand = start | play(Move)
 
 pub fn parse(line: [u8]) -> Command fails Refusal {
   text = line.utf8_lossy().lower_ascii()
@@ -13,8 +16,29 @@ pub fn parse(line: [u8]) -> Command fails Refusal {
     ["join", name, room] => :join(parse_name(name), parse_name(room))
     ["join", ..] => fail Refusal.bad_name
     ["quit"] => :quit
+    ["start"] => :in_room(:start)
+    words => :in_room(:play(parse_move(words)))
+  }
+}
+
+fn parse_move(words: [Str]) -> Move fails Refusal {
+  match words {
+    ["write", _, ..] => :write(words[1..].join("").upper_ascii())
+    ["ready"] => :ready
+    ["show", town] => :show(town.upper_ascii())
+    ["show", _, ..] => :show_places(parse_places(words[1..]))
+    ["back", _, ..] => :take_back(parse_places(words[1..]))
+    ["pass"] => :pass
     else => fail Refusal.unknown_command
   }
+}
+
+fn parse_places(words: [Str]) -> List<Int> fails Refusal {
+  words.map(word => {
+    number = word.to_int() else fail Refusal.bad_numbers
+    if not (1 <= number <= sign.max_letters) { fail Refusal.bad_numbers }
+    number - 1
+  })
 }
 
 // Other players see a name, so it mustn't be able to pass for a message or a terminal's escape.
@@ -27,4 +51,7 @@ fn parse_name(word: Str) -> Text fails Refusal {
 expect parse(" JOIN  Ann ") == :join("ann", "layby")
 expect parse("join ann Diner2") == :join("ann", "diner2")
 expect parse(each("join", "join a b c", "join a:", "join abcdefghijklm", "join é")) fails :bad_name
-expect parse("thumb") fails :unknown_command
+expect parse(each("thumb", "back", "show", "pass 1")) fails :unknown_command
+expect parse("write Sal ore") == :in_room(:play(:write("SALORE")))
+expect parse("show 1 3 14") == :in_room(:play(:show_places([0, 2, 13])))
+expect parse("back 1 " + each("0", "15", "e", "-9223372036854775808")) fails :bad_numbers

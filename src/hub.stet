@@ -1,7 +1,9 @@
 // The state that all connections share: the rooms, and what each player has yet to be sent.
 // A change runs on a draft, so one that's refused or panics leaves everything as it was.
+import random { Rng }
 import shared_state { SharedState, Table, Tx, Visitor }
 import tasks
+import ./command { RoomCommand }
 import ./refusal { Refusal }
 import ./room { Notice, Room }
 
@@ -19,17 +21,24 @@ pub fn Player.notify(self) -> tasks.Notify { output_added.derive_from_text("{@ro
 // If `is_last` is set, the connection ends once the text is sent.
 pub data Outbox { text: Text = "", is_last: Bool = false }
 
-pub type Hub { rooms: Table<Text, Room> = Table(), outboxes: Table<Player, Outbox> = Table() }
+pub type Hub {
+  rng: Rng,
+  rooms: Table<Text, Room> = Table(),
+  outboxes: Table<Player, Outbox> = Table(),
+}
 
 fn Hub.visit_tables(edit self, edit visitor: Visitor) {
   @rooms.visit(edit visitor)
   @outboxes.visit(edit visitor)
 }
 
-pub fn new() -> SharedState<Hub> { shared_state.new(Hub {}, Hub.visit_tables) }
+pub fn new(seed: u64) -> SharedState<Hub> {
+  shared_state.new(Hub { rng: random.new(seed) }, Hub.visit_tables)
+}
 
 pub fn Hub.join(edit self, edit tx: Tx, player: Player) fails Refusal {
-  notices = @rooms.get_or_insert(player.room, Room()).join(player.name)
+  if not @rooms.has(player.room) { @rooms.put(player.room, Room(@rng.next())) }
+  notices = @rooms.at_to_edit(player.room).join(player.name)
   @outboxes.put(player, Outbox {})
   @deliver(edit tx, player.room, notices)
 }
@@ -39,6 +48,11 @@ pub fn Hub.leave(edit self, edit tx: Tx, player: Player) {
   notices = @rooms.at_to_edit(player.room).leave(player.name)
   @deliver(edit tx, player.room, notices)
   if @rooms.at(player.room).members.is_empty() { @rooms.remove(player.room) }
+}
+
+pub fn Hub.obey(edit self, edit tx: Tx, player: Player, command: RoomCommand) fails Refusal {
+  notices = @rooms.at_to_edit(player.room).obey(player.name, command)
+  @deliver(edit tx, player.room, notices)
 }
 
 pub fn Hub.has_output(self, player: Player) -> Bool { @outboxes.at(player).text != "" }

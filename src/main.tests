@@ -3,7 +3,7 @@ import tasks
 import server/scenarios { checkpoint, close, send_sigterm, write_bytes }
 
 fn with_server(scenario: fn()) {
-  scenarios.run(main, settings: ["--listen", "127.0.0.1:8090"], scenario)
+  scenarios.run(main, settings: ["--listen", "127.0.0.1:8090", "--seed", "7"], scenario)
 }
 
 // Sends text on the named connection, which stays open, and returns what arrives within a second.
@@ -60,5 +60,84 @@ test "a shutdown doesn't wait for an idle player" with scenarios {
     send_sigterm()
     expect since.exit_codes() == [0]
     expect checkpoint().at - since.at < 1000
+  })
+}
+
+// Starts a race in which everyone has written the same sign, and nobody is ready yet.
+fn write_signs(names: [Str]) {
+  for name in names { _ = send(name, "join {name}\n") }
+  _ = send(names[0], "start\n")
+  for name in names { _ = send(name, "write smalrtoernsea\n") }
+}
+
+test "a round, as the players see it" with scenarios {
+  with_server(() => {
+    write_signs(["ann", "bob", "cat"])
+    for name in ["bob", "cat"] { _ = send(name, "ready\n") }
+    expect send("ann", "ready\n").ends_with("""
+      == Round 1 of 8 ==
+      Pulling up in NOWHERE, for ann, bob, cat:
+        red coupe            1 seat   ? > MORE
+        rusty tractor        2 seats  ? > ALNE > ?
+        blue camper          1 seat   ? > ? > ALTON
+      You're in NOWHERE, and your sign is:
+        S   M   A   L   R   T   O   E   R   N   S   E   A
+        1   2   3   4   5   6   7   8   9  10  11  12  13
+      Spells, down the road: MAR TON MORE ALNE ALTON STORE MARNE TORNE MALEN MALTON
+      Your turn. Type: show TOWN, or: pass
+
+      """)
+    expect send("bob", "show alton\n").ends_with("It's ann's turn.\nSorry, it isn't your turn.\n")
+    expect send("ann", "show alton\n") == "ann holds up ALTON.\nIt's bob's turn.\n"
+    _ = send("bob", "show 3 4 6 7 10\n")
+
+    report = send("cat", "show malton\n")
+    expect report.contains("""
+      ann rides the blue camper to ALTON.
+      bob is left behind: every car to ALTON is full.
+      cat is left behind: no car here goes to MALTON.
+      """)
+    expect report.contains("Nearest the coast:\n  ann          ALTON    57 miles to go\n  bob ")
+    expect receive("ann").contains("""
+       (s) (m)  A   L  (r)  T   O  (e) (r)  N  (s) (e) (a)
+        1   2   3   4   5   6   7   8   9  10  11  12  13
+      Spells, down the road: nothing
+      Spells, off your way: TON ALTON
+      """)
+    expect send("ann", "back 2 9 12\n").contains("Spells, down the road: TORNE MALTON\n")
+    expect receive("cat") == ""
+  })
+}
+
+test "a latecomer watches, and is in the next race" with scenarios {
+  with_server(() => {
+    write_signs(["ann"])
+    expect send("bob", "start\n").contains("Sorry, you haven't joined yet.")
+    expect send("bob", "join bob\n").contains("A race is on.")
+    expect send("bob", "start\nready\n")
+      == "Sorry, a race is already on.\nSorry, you aren't in a race right now.\n"
+    _ = send("ann", "ready\nshow more\nquit\n")
+    seen = receive("bob")
+    expect seen.contains("ann rides the red coupe to MORE.") and not seen.contains("Spells")
+    expect seen.contains("Every hitchhiker has gone home.")
+    expect send("bob", "pass\n").starts_with("Sorry, no race is on.")
+    expect send("bob", "start\nready\n").contains("Your turn.")
+  })
+}
+
+test "of players who all grab at one seat, the first in turn gets it" with scenarios {
+  with_server(() => {
+    names = ["ann", "bob", "cat"]
+    write_signs(names)
+    transcripts = simulate(only: [], () => tasks.map_index(3, i => {
+      var transcript = send(names[i], "ready\n")
+      for _ in 0..5 { transcript.add(send(names[i], "show more\n")) }
+      transcript
+    }))
+
+    for transcript in transcripts {
+      expect transcript.count(" rides the ") == 1 and transcript.contains("ann rides the red coupe")
+      expect transcript.count("every car to MORE is full") == 2
+    }
   })
 }

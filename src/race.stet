@@ -62,7 +62,7 @@ pub fn Race.new(names: [Text], seed: u64) -> Race {
 }
 
 // The sign of anyone who doesn't write their own. It lists the first towns down one road.
-fn spare_sign(map: RoadMap) -> Sign {
+pub fn spare_sign(map: RoadMap) -> Sign {
   var letters = "", town = map.start()
   for _ in 0..min_towns {
     town = map.next_towns(town)[0]

@@ -23,6 +23,10 @@ pub type Refusal =
   | no_such_town
   | cannot_spell
   | not_a_town
+  | not_joined
+  | no_race
+  | race_under_way
+  | bad_numbers
 
 pub fn Refusal.explanation(self) -> Text {
   match self {
@@ -44,5 +48,9 @@ pub fn Refusal.explanation(self) -> Text {
     :no_such_town => "there's no such town on the map"
     :cannot_spell => "your sign can't spell that town now"
     :not_a_town => "those numbers don't spell a town, left to right, in letters you still have"
+    :not_joined => "you haven't joined yet. Type: join NAME [ROOM]"
+    :no_race => "no race is on. Type: start"
+    :race_under_way => "a race is already on"
+    :bad_numbers => "give letters by the numbers under them, with spaces between"
   }
 }

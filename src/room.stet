@@ -1,4 +1,8 @@
-// A room is a group of players who race each other.
+// A room is a group of players who race each other. Whoever joins during a race watches it.
+import random { Rng }
+import ./command { RoomCommand }
+import ./narration
+import ./race { Event, Race }
 import ./refusal { Refusal }
 
 pub const max_members = 6
@@ -6,22 +10,61 @@ pub const max_members = 6
 // Lines for one member of the room, without the last line's ending.
 pub data Notice { to: Text, text: Text }
 
-pub type Room { pub readonly members: List<Text> = [] }
+pub type Room { pub readonly members: List<Text> = [], race: Race? = none, rng: Rng }
   claim @members.size <= max_members
 
-pub fn Room.new() -> Room { Room {} }
+pub fn Room.new(seed: u64) -> Room { Room { rng: random.new(seed) } }
 
 pub fn Room.join(edit self, name: Str) -> List<Notice> fails Refusal {
   if @members.has(name) { fail Refusal.name_taken }
   if @members.size >= max_members { fail Refusal.room_full }
   arrival = @tell_everyone("{name} walks up.")
   @members.push(name)
-  arrival + [Notice { to: name, text: "Welcome, {name}. By the road: {@members.join(", ")}." }]
+  advice = if @race is none {
+    "Once everyone is here, type: start"
+  } else {
+    "A race is on. You can watch it, and be in the next."
+  }
+
+  welcome = "Welcome, {name}. By the road: {@members.join(", ")}.\n{advice}"
+  arrival + [Notice { to: name, text: welcome }]
 }
 
 pub fn Room.leave(edit self, name: Str) -> List<Notice> {
   @members.retain(member => member != name)
-  @tell_everyone("{name} has gone home.")
+  events = if edit @race is some(race) { race.leave(name) } else { List<Event>() }
+  @tell_everyone("{name} has gone home.") + @follow(events)
+}
+
+pub fn Room.obey(edit self, name: Str, command: RoomCommand) -> List<Notice> fails Refusal {
+  match command {
+    :start => {
+      if @race is not none { fail Refusal.race_under_way }
+      @race = Race(@members, @rng.next())
+      @follow([:began])
+    }
+    :play(move) => {
+      edit race = @race else fail Refusal.no_race
+      events = race.play(name, move)
+      @follow(events)
+    }
+  }
+}
+
+// Tells each member what has just happened in the race, and drops the race if it's over.
+fn Room.follow(edit self, events: [Event]) -> List<Notice> {
+  race = @race else return []
+  var notices = List<Notice>()
+  for member in @members {
+    for event in events {
+      if narration.describe(event, race, member) is some(text) {
+        notices.push(Notice { to: member, text })
+      }
+    }
+  }
+
+  if race.phase is :over { @race = none }
+  notices
 }
 
 fn Room.tell_everyone(self, text: Str) -> List<Notice> {

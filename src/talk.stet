@@ -50,6 +50,7 @@ fn admit(edit connection: listener.Connection) -> Member? {
     {
       match command.parse(line) {
         :join(name, room) => return join(Player { room, name })
+        :in_room(_) => fail Refusal.not_joined
         :quit => {
           connection.send(farewell)
           return none
@@ -81,6 +82,8 @@ fn serve_member(edit connection: listener.Connection, member: Member) {
     {
       match command.parse(line) {
         :join(_, _) => fail Refusal.already_joined
+        :in_room(order) =>
+          shared_state.change(Shared, (state, tx) => state.obey(edit tx, player, order))
         :quit => return connection.send(farewell)
       }
     } catch Refusal(reason) {

@@ -1,0 +1,131 @@
+// Puts a race into words. A player sees only their own sign.
+import ./car { Car, Request }
+import ./race { Event, Race, last_round, min_towns, spare_sign }
+import ./road_map { Town }
+import ./sign { Sign }
+
+// What `reader`, who may be only watching, is told of an event. `race` is as the event left it.
+pub fn describe(event: Event, race: Race, reader: Str) -> Text? {
+  match event {
+    :began => "\n== Write your signs ==\n{map_view(race, reader)}\n{writing_prompt(race)}"
+    :sign_changed(name) => {
+      if name != reader { return none }
+      advice = if race.phase is :writing { "\nWrite it again, or type: ready" } else { "" }
+      (try sign_view(race, reader)) + advice
+    }
+    :got_ready(name) => "{name} is ready."
+    :cars_pulled_up => "\n== Round {race.round} of {last_round} ==\n{cars_view(race)}"
+    :turn_came(name) => {
+      if name != reader { return "It's {name}'s turn." }
+      "{try sign_view(race, reader)}\nYour turn. Type: show TOWN, or: pass"
+    }
+    :asked(request) => "{request.rider} holds up {request.to.name}."
+    :passed(name) => "{name} passes."
+    :cars_left(cars, requests, rides) => "\n{departures(cars, requests, rides)}"
+    :letters_due => {
+      scene = "{map_view(race, reader)}\n{standings(race)}"
+      if not race.may_act(reader) { return "{scene}\nThe others are taking letters back." }
+      "{scene}\n{try sign_view(race, reader)}\n"
+        + "Take back up to {sign.max_letters_back} letters. Type: back NUMBERS, or: pass"
+    }
+    :finished => "\n== Finish ==\n{standings(race)}\n{verdict(race)}\nTo race again, type: start"
+  }
+}
+
+fn writing_prompt(race: Race) -> Text {
+  "Hide at least {min_towns} towns in up to {sign.max_letters} letters, "
+    + "to be read by skipping letters.\n"
+    + "Until you do, your sign is {spare_sign(race.map).letters}. You can do better.\n"
+    + "Type: write LETTERS, then: ready"
+}
+
+pub fn map_view(race: Race, reader: Str) -> Text {
+  race.map.picture(race.hitchhikers.get(reader)?.town)
+}
+
+// Returns none for someone who is only watching.
+pub fn sign_view(race: Race, reader: Str) -> Text? {
+  hitchhiker = try race.hitchhikers.get(reader)
+  spelled = hitchhiker.sign.spelled_towns(race.map.towns)
+  ahead = spelled.filter(town => hitchhiker.town.leads_to(town))
+  elsewhere = spelled.filter(town => not ahead.has(town))
+  var view = "You're in {hitchhiker.town.name}, and your sign is:\n{sign_picture(hitchhiker.sign)}"
+  view.add("\nSpells, down the road: {town_list(ahead)}")
+  if not elsewhere.is_empty() { view.add("\nSpells, off your way: {town_list(elsewhere)}") }
+  view
+}
+
+// Numbers the letters, and puts the crossed-out ones in lower case and parentheses.
+fn sign_picture(sign: Sign) -> Text {
+  var letters = "", numbers = ""
+  for place, is_crossed in sign.is_crossed {
+    letter = sign.letters[place..place + 1]
+    letters.add(if is_crossed { " ({letter.lower_ascii()})" } else { "  {letter} " })
+    numbers.add("{place + 1} ".pad_start(4))
+  }
+
+  "{letters.trim_end()}\n{numbers.trim_end()}"
+}
+
+fn town_list(towns: [Town]) -> Text {
+  if towns.is_empty() { "nothing" } else { towns.map(town => town.name).join(" ") }
+}
+
+pub fn cars_view(race: Race) -> Text {
+  if race.cars.is_empty() { return "No cars are waiting." }
+  var lines = List<Text>()
+  for cars in race.cars.chunks_by(car => car.at) {
+    town = cars[0].at
+    waiting = race.hitchhikers.filter((_, hitchhiker) => hitchhiker.town == town).keys()
+    lines.push("Pulling up in {town.name}, for {waiting.join(", ")}:")
+    for car in cars {
+      route = car.known_route().map(stop => stop?.name else "?").join(" > ")
+      lines.push(
+        "  {car.description.pad_end(20)} {car.seats.with_noun("seat", "seats").pad_end(8)} {route}"
+      )
+    }
+  }
+
+  lines.join("\n")
+}
+
+// Once the cars have left, their whole routes are told.
+fn departures(cars: [Car], requests: [Request], rides: [Int?]) -> Text {
+  var lines: List<Text> = ["The cars drive off:"]
+  for car in cars {
+    route = ([car.at] + car.ahead).map(stop => stop.name).join(" > ")
+    lines.push("  {car.description.pad_end(20)} {route}")
+  }
+
+  for index, request in requests {
+    town = request.to.name
+    outcome = match rides[index] {
+      some(taken) => "rides the {cars[taken].description} to {town}"
+      none if cars.any(car => car.accepts(request)) => "is left behind: every car to {town} is full"
+      none => "is left behind: no car here goes to {town}"
+    }
+
+    lines.push("{request.rider} {outcome}.")
+  }
+
+  lines.join("\n")
+}
+
+pub fn standings(race: Race) -> Text {
+  var lines: List<Text> = ["Nearest the coast:"]
+  for entry in race.hitchhikers.entry_list().sorted_by(entry => entry.value.town.miles) {
+    town = entry.value.town
+    distance = if town.is_on_coast() { "at the sea" } else { "{town.miles} miles to go" }
+    lines.push("  {entry.key.pad_end(12)} {town.name.pad_end(8)} {distance}")
+  }
+
+  lines.join("\n")
+}
+
+fn verdict(race: Race) -> Text {
+  match race.leaders() {
+    [] => "Every hitchhiker has gone home."
+    [winner] => "{winner} wins!"
+    winners => "{winners.join(" and ")} share the win!"
+  }
+}
