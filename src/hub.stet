@@ -45,14 +45,36 @@ pub fn Hub.join(edit self, edit tx: Tx, player: Player) fails Refusal {
 
 pub fn Hub.leave(edit self, edit tx: Tx, player: Player) {
   @outboxes.remove(player)
-  notices = @rooms.at_to_edit(player.room).leave(player.name)
+  notices = @rooms.at_to_edit(player.room).leave(player.name, Clock.monotonic())
   @deliver(edit tx, player.room, notices)
   if @rooms.at(player.room).members.is_empty() { @rooms.remove(player.room) }
 }
 
 pub fn Hub.obey(edit self, edit tx: Tx, player: Player, command: RoomCommand) fails Refusal {
-  notices = @rooms.at_to_edit(player.room).obey(player.name, command)
+  notices = @rooms.at_to_edit(player.room).obey(player.name, command, Clock.monotonic())
   @deliver(edit tx, player.room, notices)
+}
+
+// Moves on each race that has waited too long for a player, until the server stops.
+pub fn keep_time() {
+  while tasks.sleep(1s) is :woke {
+    now = Clock.monotonic()
+    overdue =
+      shared_state.read(Shared, state => state.rooms.keys_where((_, room) => room.is_overdue(now)))
+    for room_name in overdue {
+      tasks.isolated(
+        () => shared_state.change(Shared, (state, tx) => state.hurry(edit tx, room_name))
+      ) catch why {
+        Log.line("couldn't move a race on: {why}")
+      }
+    }
+  }
+}
+
+fn Hub.hurry(edit self, edit tx: Tx, room_name: Str) {
+  edit room = @rooms.get_to_edit(room_name) else return  // Its last member may have just left.
+  notices = room.keep_time(Clock.monotonic())
+  @deliver(edit tx, room_name, notices)
 }
 
 pub fn Hub.has_output(self, player: Player) -> Bool { @outboxes.at(player).text != "" }

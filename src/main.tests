@@ -1,6 +1,6 @@
 // These tests run the real main on a simulated network and clock.
 import tasks
-import server/scenarios { checkpoint, close, send_sigterm, write_bytes }
+import server/scenarios { checkpoint, close, send_sigterm, wait, write_bytes }
 
 fn with_server(scenario: fn()) {
   scenarios.run(main, settings: ["--listen", "127.0.0.1:8090", "--seed", "7"], scenario)
@@ -84,11 +84,12 @@ test "a round, as the players see it" with scenarios {
         S   M   A   L   R   T   O   E   R   N   S   E   A
         1   2   3   4   5   6   7   8   9  10  11  12  13
       Spells, down the road: MAR TON MORE ALNE ALTON STORE MARNE TORNE MALEN MALTON
-      Your turn. Type: show TOWN, or: pass
+      Your turn. Type: show TOWN, or: pass  (60 seconds)
 
       """)
-    expect send("bob", "show alton\n").ends_with("It's ann's turn.\nSorry, it isn't your turn.\n")
-    expect send("ann", "show alton\n") == "ann holds up ALTON.\nIt's bob's turn.\n"
+    expect send("bob", "show alton\n")
+      .ends_with("It's ann's turn.  (60 seconds)\nSorry, it isn't your turn.\n")
+    expect send("ann", "show alton\n") == "ann holds up ALTON.\nIt's bob's turn.  (60 seconds)\n"
     _ = send("bob", "show 3 4 6 7 10\n")
 
     report = send("cat", "show malton\n")
@@ -139,5 +140,18 @@ test "of players who all grab at one seat, the first in turn gets it" with scena
       expect transcript.count(" rides the ") == 1 and transcript.contains("ann rides the red coupe")
       expect transcript.count("every car to MORE is full") == 2
     }
+  })
+}
+
+test "a silent player can't hold up the race" with scenarios {
+  with_server(() => {
+    write_signs(["ann", "bob"])
+    _ = send("bob", "ready\n")
+    wait(5m)
+    expect receive("bob").starts_with("ann ran out of time.\n\n== Round 1 of 8 ==")
+    wait(1m)
+    expect receive("bob").contains("Your turn.")
+    wait(20m)
+    expect receive("bob").ends_with("ann and bob share the win!\nTo race again, type: start\n")
   })
 }

@@ -6,6 +6,11 @@ import ./sign { Sign }
 
 // What `reader`, who may be only watching, is told of an event. `race` is as the event left it.
 pub fn describe(event: Event, race: Race, reader: Str) -> Text? {
+  text = try wording(event, race, reader)
+  if event.time_allowed() is some(time) { "{text}  ({time.seconds()} seconds)" } else { text }
+}
+
+fn wording(event: Event, race: Race, reader: Str) -> Text? {
   match event {
     :began => "\n== Write your signs ==\n{map_view(race, reader)}\n{writing_prompt(race)}"
     :sign_changed(name) => {
@@ -21,6 +26,7 @@ pub fn describe(event: Event, race: Race, reader: Str) -> Text? {
     }
     :asked(request) => "{request.rider} holds up {request.to.name}."
     :passed(name) => "{name} passes."
+    :timed_out(name) => "{name} ran out of time."
     :cars_left(cars, requests, rides) => "\n{departures(cars, requests, rides)}"
     :letters_due => {
       scene = "{map_view(race, reader)}\n{standings(race)}"

@@ -28,9 +28,21 @@ pub type Event =
   | turn_came(name: Text)
   | asked(Request)
   | passed(name: Text)
+  | timed_out(name: Text)
   | cars_left(cars: List<Car>, requests: List<Request>, rides: Rides)
   | letters_due
   | finished
+
+// How long players have to act, if the event calls on them to.
+pub fn Event.time_allowed(self) -> Duration? {
+  match self {
+    :began => 5m
+    :turn_came(_) => 1m
+    :letters_due => 90s
+    :sign_changed(_) | :got_ready(_) | :asked(_) | :passed(_) | :timed_out(_) => none
+    :cars_pulled_up | :cars_left(_, _, _) | :finished => none
+  }
+}
 
 pub data Hitchhiker { town: Town, sign: Sign }
 
@@ -117,6 +129,18 @@ pub fn Race.play(edit self, name: Str, move: Move) -> List<Event> fails Refusal 
   }
 
   [event] + @stop_awaiting(name)
+}
+
+// Goes on without those who should have acted by now. They keep their signs as they are.
+pub fn Race.time_out(edit self) -> List<Event> {
+  late = @awaited.filter(name => @may_act(name))
+  var events = List<Event>()
+  for name in late {
+    events.push(:timed_out(name))
+    events.append(@stop_awaiting(name))
+  }
+
+  events
 }
 
 pub fn Race.leave(edit self, name: Str) -> List<Event> {

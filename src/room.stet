@@ -10,7 +10,12 @@ pub const max_members = 6
 // Lines for one member of the room, without the last line's ending.
 pub data Notice { to: Text, text: Text }
 
-pub type Room { pub readonly members: List<Text> = [], race: Race? = none, rng: Rng }
+pub type Room {
+  rng: Rng,
+  pub readonly members: List<Text> = [],
+  race: Race? = none,
+  deadline: MonotonicTime? = none,  // when the race stops waiting for those who may act
+}
   claim @members.size <= max_members
 
 pub fn Room.new(seed: u64) -> Room { Room { rng: random.new(seed) } }
@@ -30,29 +35,41 @@ pub fn Room.join(edit self, name: Str) -> List<Notice> fails Refusal {
   arrival + [Notice { to: name, text: welcome }]
 }
 
-pub fn Room.leave(edit self, name: Str) -> List<Notice> {
+pub fn Room.leave(edit self, name: Str, now: MonotonicTime) -> List<Notice> {
   @members.retain(member => member != name)
   events = if edit @race is some(race) { race.leave(name) } else { List<Event>() }
-  @tell_everyone("{name} has gone home.") + @follow(events)
+  @tell_everyone("{name} has gone home.") + @follow(events, now)
 }
 
-pub fn Room.obey(edit self, name: Str, command: RoomCommand) -> List<Notice> fails Refusal {
+pub fn Room.obey(edit self, name: Str, command: RoomCommand, now: MonotonicTime) -> List<Notice>
+    fails Refusal {
   match command {
     :start => {
       if @race is not none { fail Refusal.race_under_way }
       @race = Race(@members, @rng.next())
-      @follow([:began])
+      @follow([:began], now)
     }
     :play(move) => {
       edit race = @race else fail Refusal.no_race
       events = race.play(name, move)
-      @follow(events)
+      @follow(events, now)
     }
   }
 }
 
-// Tells each member what has just happened in the race, and drops the race if it's over.
-fn Room.follow(edit self, events: [Event]) -> List<Notice> {
+pub fn Room.is_overdue(self, now: MonotonicTime) -> Bool {
+  @deadline is some(deadline) and now >= deadline
+}
+
+pub fn Room.keep_time(edit self, now: MonotonicTime) -> List<Notice> {
+  if not @is_overdue(now) { return [] }
+  edit race = @race else panic("only a race has a deadline")
+  events = race.time_out()
+  @follow(events, now)
+}
+
+// Tells each member what has just happened, sets the next deadline, and drops a race that's over.
+fn Room.follow(edit self, events: [Event], now: MonotonicTime) -> List<Notice> {
   race = @race else return []
   var notices = List<Notice>()
   for member in @members {
@@ -63,7 +80,15 @@ fn Room.follow(edit self, events: [Event]) -> List<Notice> {
     }
   }
 
-  if race.phase is :over { @race = none }
+  for event in events {
+    if event.time_allowed() is some(time) { @deadline = now + time }
+  }
+
+  if race.phase is :over {
+    @race = none
+    @deadline = none
+  }
+
   notices
 }
 
