@@ -1,6 +1,6 @@
 // Puts a race into words. A player sees only their own sign.
 import ./car { Car, Request }
-import ./race { Event, Race, last_round, min_towns, spare_sign }
+import ./race { Event, Hitchhiker, Race, last_round, min_towns, spare_sign }
 import ./road_map { Town }
 import ./sign { Sign }
 
@@ -58,7 +58,24 @@ pub fn sign_view(race: Race, reader: Str) -> Text? {
   var view = "You're in {hitchhiker.town.name}, and your sign is:\n{sign_picture(hitchhiker.sign)}"
   view.add("\nSpells, down the road: {town_list(ahead)}")
   if not elsewhere.is_empty() { view.add("\nSpells, off your way: {town_list(elsewhere)}") }
+  if race.phase is :taking_back and race.may_act(reader) {
+    view.add(hints(hitchhiker, race.map.towns))
+  }
+
   view
+}
+
+// A line for each town down the road that taking letters back would let the sign spell.
+fn hints(hitchhiker: Hitchhiker, towns: [Town]) -> Text {
+  var text = ""
+  for town in towns.filter(town => hitchhiker.town.leads_to(town)) {
+    places = hitchhiker.sign.missing_places(town.name) else continue
+    if 1 <= places.size <= sign.max_letters_back {
+      text.add("\n  for {town.name.pad_end(8)} back {places.map(place => "{place + 1}").join(" ")}")
+    }
+  }
+
+  text
 }
 
 // Numbers the letters, and puts the crossed-out ones in lower case and parentheses.

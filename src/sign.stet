@@ -103,3 +103,21 @@ pub fn Sign.take_back(edit self, places: [Int]) fails Refusal {
 
   @is_crossed = is_crossed
 }
+
+// Returns the fewest crossed-out places that would have to come back for the sign to spell `word`.
+pub fn Sign.missing_places(self, word: [u8]) -> List<Int>? {
+  // The best answer so far for each prefix of the word, by its length.
+  var best: List<List<Int>?> = List.filled(word.size + 1, none)
+  best[0] = List<Int>()
+  for place, letter in @letters.bytes {
+    for length in reverse 0..word.size {
+      if word[length] != letter { continue }
+      var places = best[length] else continue
+      if @is_crossed[place] { places.push(place) }
+      if best[length + 1] is some(rival) and rival.size <= places.size { continue }
+      best[length + 1] = places
+    }
+  }
+
+  best[word.size]
+}

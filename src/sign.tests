@@ -31,3 +31,22 @@ test "only a few crossed-out letters come back" {
   expect sign.take_back([0, 1, 2, 3]) fails :too_many_letters_back
   expect sign.take_back(each([0, 0], [0, 5], [0, 9], [0, -1])) fails :not_crossed_out
 }
+
+fn places_in(mask: Int) -> List<Int> { List.filled_by(7, i => i).filter(i => (mask >> i) % 2 == 1) }
+
+test "the missing places are enough, and no fewer would do" {
+  word = each("TON", "TOO", "NOON", "NOT", "TIN")
+  for kept in 0..128 {
+    var sign = Sign("TOTNOON")
+    sign.cross_out_all_but(places_in(kept))
+    enough = List.filled_by(128, places_in).filter(back => {
+      var restored = Sign(sign.letters)
+      restored.cross_out_all_but(places_in(kept) + back)
+      restored.find(word) is not none
+    })
+
+    missing = sign.missing_places(word)
+    expect missing?.size == enough.map(back => back.size).min()
+    if missing is some(places) { expect enough.has(places) }
+  }
+}
