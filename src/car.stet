@@ -4,7 +4,7 @@ import ./road_map { RoadMap, Town }
 
 const cars_per_town = 3
 const min_stops = 2
-pub const max_stops = 3
+const max_stops = 3
 const seat_counts = [1, 1, 2]
 const looks: List<Text> = ["red", "blue", "green", "rusty", "muddy", "dented", "shiny", "wheezing"]
 const kinds: List<Text> = ["van", "hearse", "pickup", "camper", "coupe", "milk truck", "tractor"]

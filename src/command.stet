@@ -6,8 +6,33 @@ import ./sign
 pub const max_name_size = 12
 const default_room = "layby"
 
-pub type Command = join(name: Text, room: Text) | quit | in_room(RoomCommand)
-pub type RoomCommand = start | play(Move)
+pub type Command = join(name: Text, room: Text) | help | quit | in_room(RoomCommand)
+pub type RoomCommand = start | play(Move) | look(Topic)
+pub type Topic = map | sign | cars | who
+
+pub const help_text = """
+  Write one sign with several towns hidden in it, to be read from left to right by
+  skipping letters. Each round, cars pull up, and each driver mentions one stop.
+  In turn, show one town, which crosses out all your other letters. You ride if a
+  car beside you goes there and has a seat, and earlier turns are seated first.
+  Ride or not, you then take back up to {sign.max_letters_back} crossed-out letters.
+  When someone reaches the coast, or after {race.last_round} rounds, the nearest to it wins.
+
+    join NAME [ROOM]  meet the others in a room
+    start             begin a race for everyone in the room
+    write LETTERS     write your sign, as often as you like
+    ready             keep the sign that you have
+    show TOWN         ask for a ride, with the leftmost letters that spell it
+    show NUMBERS      the same with letters that you pick, as in: show 2 5 6
+    back NUMBERS      take letters back, as in: back 1 7
+    pass              ask for no ride, or take no letters back
+    sign              your sign, and every town that it can still spell
+    map               the roads, and each town's miles to the coast
+    cars              the cars that are waiting
+    who               where everyone is, and who has yet to act
+    help, quit
+
+  """
 
 pub fn parse(line: [u8]) -> Command fails Refusal {
   text = line.utf8_lossy().lower_ascii()
@@ -16,7 +41,9 @@ pub fn parse(line: [u8]) -> Command fails Refusal {
     ["join", name, room] => :join(parse_name(name), parse_name(room))
     ["join", ..] => fail Refusal.bad_name
     ["quit"] => :quit
+    ["help"] => :help
     ["start"] => :in_room(:start)
+    [word] if Topic.from_name(word) is some(topic) => :in_room(:look(topic))
     words => :in_room(:play(parse_move(words)))
   }
 }

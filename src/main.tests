@@ -158,3 +158,21 @@ test "a silent player can't hold up the race" with scenarios {
     expect receive("bob").ends_with("ann and bob share the win!\nTo race again, type: start\n")
   })
 }
+
+test "a player can look around at any time, and nobody else is told" with scenarios {
+  with_server(() => {
+    expect send("ann", "help\n").ends_with("  help, quit\n")
+    write_signs(["ann", "bob"])
+    expect send("ann", "cars\n") == "No cars are waiting.\n"
+    expect send("ann", "map\n").contains("[NOWHERE 124]")
+    _ = send("ann", "write marlton\n")
+    expect send("ann", "sign\n").ends_with("Spells, down the road: MAR TON MARL ALTON MALTON\n")
+    expect receive("bob") == ""
+
+    for name in ["ann", "bob"] { _ = send(name, "ready\n") }
+    expect send("bob", "cars\n").ends_with("1 seat   ? > ? > ALTON\n")
+    expect send("bob", "who\n").ends_with("NOWHERE  124 miles to go\nYet to act: ann, bob.\n")
+    expect send("eve", "join eve diner\nwho\nmap\n")
+      .ends_with("By the road: eve.\nSorry, no race is on. Type: start.\n")
+  })
+}

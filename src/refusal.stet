@@ -30,7 +30,7 @@ pub type Refusal =
 
 pub fn Refusal.explanation(self) -> Text {
   match self {
-    :unknown_command => "that isn't a command"
+    :unknown_command => "that isn't a whole command. For a list, type: help"
     :bad_name => "type: join NAME [ROOM], each up to {command.max_name_size} letters or digits"
     :name_taken => "someone in that room has that name"
     :room_full => "that room has {room.max_members} hitchhikers already. Try: join NAME ROOM"

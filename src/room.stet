@@ -1,6 +1,6 @@
 // A room is a group of players who race each other. Whoever joins during a race watches it.
 import random { Rng }
-import ./command { RoomCommand }
+import ./command { RoomCommand, Topic }
 import ./narration
 import ./race { Event, Race }
 import ./refusal { Refusal }
@@ -31,7 +31,7 @@ pub fn Room.join(edit self, name: Str) -> List<Notice> fails Refusal {
     "A race is on. You can watch it, and be in the next."
   }
 
-  welcome = "Welcome, {name}. By the road: {@members.join(", ")}.\n{advice}"
+  welcome = "Welcome, {name}. {@roll_call()}\n{advice}"
   arrival + [Notice { to: name, text: welcome }]
 }
 
@@ -44,6 +44,7 @@ pub fn Room.leave(edit self, name: Str, now: MonotonicTime) -> List<Notice> {
 pub fn Room.obey(edit self, name: Str, command: RoomCommand, now: MonotonicTime) -> List<Notice>
     fails Refusal {
   match command {
+    :look(topic) => [Notice { to: name, text: @view(name, topic) }]
     :start => {
       if @race is not none { fail Refusal.race_under_way }
       @race = Race(@members, @rng.next())
@@ -56,6 +57,19 @@ pub fn Room.obey(edit self, name: Str, command: RoomCommand, now: MonotonicTime)
     }
   }
 }
+
+fn Room.view(self, name: Str, topic: Topic) -> Text fails Refusal {
+  if topic is :who and @race is none { return @roll_call() }
+  race = @race else fail Refusal.no_race
+  match topic {
+    :map => narration.map_view(race, name)
+    :sign => narration.sign_view(race, name) else fail Refusal.not_racing
+    :cars => narration.cars_view(race)
+    :who => "{@roll_call()}\n{narration.standings(race)}\nYet to act: {race.awaited.join(", ")}."
+  }
+}
+
+fn Room.roll_call(self) -> Text { "By the road: {@members.join(", ")}." }
 
 pub fn Room.is_overdue(self, now: MonotonicTime) -> Bool {
   @deadline is some(deadline) and now >= deadline

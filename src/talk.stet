@@ -10,7 +10,7 @@ import ./refusal { Refusal }
 
 const max_line_size = 256
 const member_idle_timeout = 2h  // long enough to watch the slowest race in silence
-const greeting = "ANYWHERE WILL DO, a word race to the coast.\nType: join NAME [ROOM]\n"
+const greeting = "ANYWHERE WILL DO, a word race to the coast.\nType: join NAME [ROOM], or: help\n"
 const farewell = "Safe travels.\n"
 
 pub const options: listener.Options = listener.Options {
@@ -51,16 +51,19 @@ fn admit(edit connection: listener.Connection) -> Member? {
       match command.parse(line) {
         :join(name, room) => return join(Player { room, name })
         :in_room(_) => fail Refusal.not_joined
+        :help => connection.send(command.help_text)
         :quit => {
           connection.send(farewell)
           return none
         }
       }
     } catch Refusal(reason) {
-      connection.send(apology(reason))
+      if reason is :unknown_command {  // The client may be speaking some other protocol.
+        connection.send("Sorry, that isn't a command. Connect again, and type: join NAME\n")
+        return none
+      }
 
-      // The client may be speaking some other protocol.
-      if reason is :unknown_command { return none }
+      connection.send(apology(reason))
     }
   }
 }
@@ -84,6 +87,7 @@ fn serve_member(edit connection: listener.Connection, member: Member) {
         :join(_, _) => fail Refusal.already_joined
         :in_room(order) =>
           shared_state.change(Shared, (state, tx) => state.obey(edit tx, player, order))
+        :help => connection.send(command.help_text)
         :quit => return connection.send(farewell)
       }
     } catch Refusal(reason) {
