@@ -26,7 +26,13 @@ pub fn pull_up(map: RoadMap, town: Town, edit rng: Rng) -> List<Car> {
 
   var cars = List<Car>()
   for kind in rng.sample(kinds, cars_per_town) {
-    ahead = plan_route(map, town, edit rng)
+    var ahead = plan_route(map, town, edit rng)
+
+    // Some car takes each road out of town, so a near town is a safe bet and a far one a gamble.
+    if cars.size == cars_per_town - 1 and unserved_town(map, town, cars) is some(next) {
+      while ahead[0] != next { ahead = plan_route(map, town, edit rng) }
+    }
+
     cars.push(Car {
       description: "{looks[rng.below(looks.size)]} {kind}",
       seats: seat_counts[rng.below(seat_counts.size)],
@@ -37,6 +43,10 @@ pub fn pull_up(map: RoadMap, town: Town, edit rng: Rng) -> List<Car> {
   }
 
   cars
+}
+
+fn unserved_town(map: RoadMap, town: Town, cars: [Car]) -> Town? {
+  map.next_towns(town).first_where(next => cars.all(car => not car.ahead.has(next)))
 }
 
 // The route ends early if it reaches the coast.

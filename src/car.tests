@@ -4,6 +4,7 @@ test "a car follows the roads, and its driver mentions one true stop" (seed: u64
   for town in map.towns.filter(town => not town.is_on_coast()) {
     cars = pull_up(map, town, edit rng)
     expect Set.of(cars.map(car => car.description)).size == 3
+    expect map.next_towns(town).all(next => cars.any(car => car.ahead[0] == next))
     for car in cars {
       route = [town] + car.ahead
       expect route.size is 3 | 4 or (route.size == 2 and route[1].is_on_coast())
