@@ -104,8 +104,9 @@ test "a round, as the players see it" with scenarios {
         1   2   3   4   5   6   7   8   9  10  11  12  13
       Spells, down the road: nothing
       Spells, off your way: TON ALTON
-        for TORNE    back 9 12
-        for MALTON   back 2
+      With a few letters back, it would also spell:
+        TORNE    back 9 12
+        MALTON   back 2
       Take back up to 3 letters.
       """)
     expect send("ann", "back 2 9 12\n").contains("Spells, down the road: TORNE MALTON\n")

@@ -71,11 +71,11 @@ fn hints(hitchhiker: Hitchhiker, towns: [Town]) -> Text {
   for town in towns.filter(town => hitchhiker.town.leads_to(town)) {
     places = hitchhiker.sign.missing_places(town.name) else continue
     if 1 <= places.size <= sign.max_letters_back {
-      text.add("\n  for {town.name.pad_end(8)} back {places.map(place => "{place + 1}").join(" ")}")
+      text.add("\n  {town.name.pad_end(8)} back {places.map(place => "{place + 1}").join(" ")}")
     }
   }
 
-  text
+  if text.is_empty() { text } else { "\nWith a few letters back, it would also spell:{text}" }
 }
 
 // Numbers the letters, and puts the crossed-out ones in lower case and parentheses.

@@ -46,9 +46,9 @@ fn play(port: net.Port, player: Int) -> List<Text> {
       ["Type:", "write", ..] => connection.send("write {letters}\nready\n")
       ["Spells,", "down", _, _, "nothing"] => choices = []
       ["Spells,", "down", _, _, town, ..] => choices = ["show {town}"]
-      ["for", _, "back", ..] => choices.push(line.words().list()[2..].join(" "))
       ["Your", "turn.", ..] => connection.send(first_or_pass(choices, "show"))
       ["Take", "back", ..] => connection.send(first_or_pass(choices, "back"))
+      [_, "back", ..] => choices.push(line.words().list()[1..].join(" "))
       ["==", "Finish", "=="] => break
       else => {}
     }
