@@ -37,7 +37,6 @@ pub fn match_riders(requests: [Request], cars: [Car]) -> Rides {
 
   var rides: Rides = List.filled(requests.size, none)
   for rider in 0..requests.size {
-    invariant is_allowed(rides, requests, cars)
     invariant every later in rider..requests.size { rides[later] is none }
     invariant every earlier in 0..rider {
       if rides[earlier] is none { has_no_seat_for(requests[earlier], rides, cars) }

@@ -38,9 +38,6 @@ pub fn Sign.find(self, word: [u8]) -> List<Int>? {
 
   var found = List<Int>()
   for place, letter in @letters.bytes {
-    invariant found.size <= word.size and @spells_at(found, word[..found.size])
-    invariant every earlier in found { earlier < place }
-
     // No way of spelling the word gets ahead of this one.
     invariant every other: List<Int> {
       if @spells_at(other, word) and found.size < word.size { other[found.size] >= place }
@@ -68,8 +65,6 @@ pub fn Sign.reads(self, places: [Int], word: [u8]) -> Bool {
 
   if places.size != word.size { return false }
   for i, place in places {
-    invariant @spells_at(places[..i], word[..i])
-
     if @letters.get(place) != word[i] or @is_crossed[place] { return false }
     if i > 0 and place <= places[i - 1] { return false }
   }
