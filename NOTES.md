@@ -5,7 +5,7 @@
 - **Which letters come back?** The spec says "only a few". Here the player picks up to three after
   each request, whether or not a car took them. Any crossed-out letter will do, even one from an
   earlier round, so that one bad trade doesn't end a player's race.
-- **Is a town's name enough for a ride, or must it be the whole sign?** Here showing a town crosses
+- **Must the town be all that's left showing on the sign?** Here it must, so showing a town crosses
   out every other letter.
 
 ## Rules that must always hold
@@ -17,3 +17,25 @@
 5. A car never takes more riders than it has seats.
 6. I'm not left by the road while a car that goes my way has an empty seat.
 7. Whoever ends nearest the coast wins.
+
+## Other rules
+
+- A sign has to spell at least three towns when it's written. Whoever writes none keeps a spare
+  sign, which lists the first three towns down one road.
+- Players see only their own sign, and the towns that others hold up.
+- Three cars, with one or two seats each, pull up in each town that has a hitchhiker, and at least
+  one takes each road out. A car has two or three stops ahead, or fewer if the coast comes first,
+  so a car that's one road from the coast has no secret. It picks nobody up along the way.
+- The first turn moves on by one player each round. An earlier turn has the first right to a ride,
+  but the server picks the car, so as to seat as many as it can.
+- A player may show a town that's off their way. No car takes them, but they get letters back.
+- Whoever passes their turn loses no letters and gets none back.
+- Players have 5 minutes to write, 60 seconds for a turn, and 90 seconds to take letters back.
+  Whoever is late passes, and keeps their sign as it is.
+- Players who are equally near the coast share the win.
+- Anyone may join any room that has fewer than six people, and anyone in it may start a race.
+  Whoever joins during a race watches it.
+- Leaving or losing the connection gives up the race, and any ride just asked for. Nothing is
+  saved, so a restart ends every race.
+- A connection is closed after a line of over 256 bytes, 64 KiB of notices that it hasn't read, or
+  two hours of silence. Before `join`, it's closed after 5 minutes, or a line that's no command.
