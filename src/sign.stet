@@ -82,8 +82,24 @@ pub fn Sign.cross_out_all_but(edit self, places: [Int]) {
 
 pub spec fn Sign.crossed_count(self) -> Int { @is_crossed.count(is_crossed => is_crossed) }
 
+// Whether these are three or fewer different letters, and each is crossed out.
+pub spec fn Sign.may_take_back(self, places: [Int]) -> Bool {
+  places.size <= 3 and every i, place in places {
+    @is_crossed.get(place) == true and not places[..i].has(place)
+  }
+}
+
+// Whether this is `before` with the letters at `places` back, and every other letter as it was.
+pub spec fn Sign.has_taken_back(self, places: [Int], before: Sign) -> Bool {
+  @letters == before.letters and every place in 0..@letters.size {
+    @is_crossed[place] == (before.is_crossed[place] and not places.has(place))
+  }
+}
+
 // Rubs out the crossings at `places`, or else changes nothing.
 pub fn Sign.take_back(edit self, places: [Int]) fails Refusal {
+  claim succeeds == (old self).may_take_back(places)
+  claim if succeeds { @has_taken_back(places, old self) }
   claim @crossed_count() >= (old self).crossed_count() - 3
   claim if fails { self == old self }
 
@@ -91,6 +107,10 @@ pub fn Sign.take_back(edit self, places: [Int]) fails Refusal {
   var is_crossed = copy @is_crossed
   for done, place in places {
     invariant is_crossed.count(each => each) == @crossed_count() - done
+    invariant @may_take_back(places[..done])
+    invariant is_crossed.size == @letters.size and every at in 0..@letters.size {
+      is_crossed[at] == (@is_crossed[at] and not places[..done].has(at))
+    }
 
     if is_crossed.get(place) != true { fail Refusal.not_crossed_out }
     is_crossed[place] = false
