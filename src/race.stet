@@ -46,6 +46,14 @@ pub fn Event.time_allowed(self) -> Duration? {
 
 pub data Hitchhiker { town: Town, sign: Sign }
 
+fn Hitchhiker.ask(edit self, name: Str, town: Town, places: [Int]) -> Request {
+  // Nobody asks for a town that their sign doesn't spell.
+  proved require @sign.spells_at(places, town.name.bytes)
+
+  @sign.cross_out_all_but(places)
+  Request { rider: name, from: @town, to: town }
+}
+
 pub type Race {
   rng: Rng,
   pub readonly map: RoadMap,
@@ -57,6 +65,12 @@ pub type Race {
   pub readonly requests: List<Request> = [],
 }
   claim every request in @requests { @hitchhikers.get(request.rider)?.town == request.from }
+  // Requests wait only while the cars do, and nobody has more than one in a round.
+  claim every index, request in @requests {
+    @phase is :asking
+      and not @awaited.has(request.rider)
+      and every earlier in 0..index { @requests[earlier].rider != request.rider }
+  }
   // Nobody is ever set back, and once the writing is over nobody's letters change.
   claim every method {
     (old @phase is :writing or @phase is not :writing) and every name, now in @hitchhikers {
@@ -110,12 +124,12 @@ pub fn Race.play(edit self, name: Str, move: Move) -> List<Event> fails Refusal 
     (:asking, :show(town_name)) => {
       town = @map.town_named(town_name) else fail Refusal.no_such_town
       places = hitchhiker.sign.find(town.name) else fail Refusal.cannot_spell
-      @ask(name, town, places)
+      :asked(hitchhiker.ask(name, town, places))
     }
     (:asking, :show_places(places)) => {
       town = @map.towns.first_where(town => hitchhiker.sign.reads(places, town.name))
         else fail Refusal.not_a_town
-      @ask(name, town, places)
+      :asked(hitchhiker.ask(name, town, places))
     }
     (:asking, :pass) => :passed(name)
     (:asking, _) => fail Refusal.request_expected
@@ -128,52 +142,40 @@ pub fn Race.play(edit self, name: Str, move: Move) -> List<Event> fails Refusal 
     (:over, _) => fail Refusal.not_racing
   }
 
-  [event] + @stop_awaiting(name)
+  if event is :asked(request) { @requests.push(request) }
+  @awaited.retain(each => each != name)
+  [event] + @move_on()
 }
 
 // Goes on without those who should have acted by now. They keep their signs as they are.
 pub fn Race.time_out(edit self) -> List<Event> {
   late = @awaited.filter(name => @may_act(name))
-  var events = List<Event>()
-  for name in late {
-    events.push(:timed_out(name))
-    events.append(@stop_awaiting(name))
-  }
-
-  events
+  @awaited.retain(name => not late.has(name))
+  late.map(name => Event.timed_out(name)) + @move_on()
 }
 
 pub fn Race.leave(edit self, name: Str) -> List<Event> {
-  @requests.retain(request => request.rider != name)
-  @hitchhikers.retain((each, _) => each != name)
-  if @hitchhikers.is_empty() { @finish() } else { @stop_awaiting(name) }
-}
-
-fn Race.ask(edit self, name: Str, town: Town, places: [Int]) -> Event {
-  // Nobody asks for a town that their sign doesn't spell.
-  proved require @hitchhikers.get(name) is some(asker)
-    and asker.sign.spells_at(places, town.name.bytes)
-
-  edit hitchhiker = @hitchhikers.get(name) else panic("only a hitchhiker can ask")
-  hitchhiker.sign.cross_out_all_but(places)
-  request = Request { rider: name, from: hitchhiker.town, to: town }
-  @requests.push(request)
-  :asked(request)
-}
-
-// Moves the race on, if it was waiting for `name`.
-fn Race.stop_awaiting(edit self, name: Str) -> List<Event> {
   could_act = @may_act(name)
   @awaited.retain(each => each != name)
-  if not could_act { return [] }
-  if @awaited.first() is some(next) {
-    return if @phase is :asking { [:turn_came(next)] } else { [] }
-  }
+  @requests.retain(request => request.rider != name)
+  @hitchhikers.retain((each, _) => each != name)
+  if @hitchhikers.is_empty() { return @finish() }
+  if could_act { @move_on() } else { [] }
+}
 
-  if @phase is :asking { @end_round() } else { @begin_round() }
+// Goes on to whatever is next, now that someone who could act is no longer awaited.
+fn Race.move_on(edit self) -> List<Event> {
+  match (@phase, @awaited.first()) {
+    (:asking, some(next)) => [:turn_came(next)]
+    (:asking, none) => @end_round()
+    (:writing | :taking_back, none) => @begin_round()
+    (:writing | :taking_back, some(_)) | (:over, _) => []
+  }
 }
 
 fn Race.begin_round(edit self) -> List<Event> {
+  proved require @requests.is_empty()
+
   @round += 1
   @phase = :asking
   for town in @map.towns {
@@ -220,6 +222,8 @@ fn Race.drive_off(edit self) -> Event {
 }
 
 fn Race.finish(edit self) -> List<Event> {
+  proved require @requests.is_empty()
+
   @phase = :over
   @awaited.clear()
   [:finished]
