@@ -1,5 +1,7 @@
 // The rules of one race. Everyone writes a sign. Then in each round cars pull up, the hitchhikers
 // ask for rides in turn, the cars leave, and those who asked take a few letters back.
+part race_rules
+
 import random { Rng }
 import ./car { Car, Request }
 import ./matching { Rides }
@@ -79,8 +81,23 @@ pub type Race {
         and (old @phase is :writing or now.sign.letters == before.sign.letters)
     }
   }
+  // Nobody gets letters back unless they're owed some. They get three at most, and are owed no
+  // more.
+  claim every pub method {
+    every name, now in @hitchhikers {
+      if (old @hitchhikers).get(name) is some(before)
+          and old @phase is not :writing
+          and has_regained_a_letter(before.sign, now.sign) {
+        (old self).owes_letters_to(name)
+          and not @owes_letters_to(name)
+          and now.sign.crossed_count() >= before.sign.crossed_count() - 3
+      }
+    }
+  }
 
 pub fn Race.new(names: [Text], seed: u64) -> Race {
+  claim every name: Text { not result.owes_letters_to(name) }
+
   var rng = random.new(seed)
   map = RoadMap(edit rng)
   hitchhiker = Hitchhiker { town: map.start(), sign: spare_sign(map) }
@@ -111,6 +128,36 @@ pub fn Race.may_act(self, name: Str) -> Bool {
 }
 
 pub fn Race.play(edit self, name: Str, move: Move) -> List<Event> fails Refusal {
+  claim if fails { identical(self, old self) } else { (old self).has_turn(name) }
+
+  // A move changes only the player's own sign, and only as they asked.
+  claim @keeps_signs(old self, name)
+  claim if succeeds {
+    (old @hitchhikers).get(name) is some(before)
+      and @hitchhikers.get(name) is some(now)
+      and changes_sign(move, before.sign, now.sign)
+  }
+
+  // Showing a town earns letters back, and the player's next move uses that up.
+  claim if succeeds and @phase is not :over {
+    @owes_letters_to(name) == (move is :show(_) | :show_places(_)) and every other: Text {
+      other == name or @owes_letters_to(other) == (old self).owes_letters_to(other)
+    }
+  }
+
+  // A fair request, for a ride or for letters, is never refused.
+  claim if (old self).has_turn(name) and (old @hitchhikers).get(name) is some(player) {
+    match (old @phase, move) {
+      (:asking, :show(town_name)) => succeeds == any town in @map.towns {
+        town.name == town_name and player.sign.can_spell(town.name.bytes)
+      }
+      (:asking, :show_places(places)) => succeeds
+        == any town in @map.towns { player.sign.spells_at(places, town.name.bytes) }
+      (:taking_back, :take_back(places)) => succeeds == player.sign.may_take_back(places)
+      else => true
+    }
+  }
+
   may_act = @may_act(name)
   edit hitchhiker = @hitchhikers.get(name) else fail Refusal.not_racing
   if not may_act { fail Refusal.not_your_turn }
@@ -149,12 +196,23 @@ pub fn Race.play(edit self, name: Str, move: Move) -> List<Event> fails Refusal 
 
 // Goes on without those who should have acted by now. They keep their signs as they are.
 pub fn Race.time_out(edit self) -> List<Event> {
+  claim @keeps_signs(old self, none)
+  claim every name: Text {
+    not @owes_letters_to(name) or (old self).owes_letters_to(name)
+  }
+
   late = @awaited.filter(name => @may_act(name))
   @awaited.retain(name => not late.has(name))
   late.map(name => Event.timed_out(name)) + @move_on()
 }
 
 pub fn Race.leave(edit self, name: Str) -> List<Event> {
+  claim @keeps_signs(old self, none)
+  claim every other: Text {
+    @owes_letters_to(other)
+      == (@phase is not :over and other != name and (old self).owes_letters_to(other))
+  }
+
   could_act = @may_act(name)
   @awaited.retain(each => each != name)
   @requests.retain(request => request.rider != name)
@@ -165,6 +223,12 @@ pub fn Race.leave(edit self, name: Str) -> List<Event> {
 
 // Goes on to whatever is next, now that someone who could act is no longer awaited.
 fn Race.move_on(edit self) -> List<Event> {
+  claim @keeps_signs(old self, none) and identical(@map, old @map)
+  claim every name, _ in old @hitchhikers { @hitchhikers.has(name) }
+  claim every name: Text {
+    @owes_letters_to(name) == (@phase is not :over and (old self).owes_letters_to(name))
+  }
+
   match (@phase, @awaited.first()) {
     (:asking, some(next)) => [:turn_came(next)]
     (:asking, none) => @end_round()

@@ -72,10 +72,15 @@ pub fn Sign.reads(self, places: [Int], word: [u8]) -> Bool {
   true
 }
 
-pub fn Sign.cross_out_all_but(edit self, places: [Int]) {
-  claim every place in 0..@letters.size {
-    @is_crossed[place] == ((old @is_crossed)[place] or not places.has(place))
+// Whether this is `before` with every letter crossed out that isn't at one of `places`.
+pub spec fn Sign.has_kept_only(self, places: [Int], before: Sign) -> Bool {
+  @letters == before.letters and every place in 0..@letters.size {
+    @is_crossed[place] == (before.is_crossed[place] or not places.has(place))
   }
+}
+
+pub fn Sign.cross_out_all_but(edit self, places: [Int]) {
+  claim @has_kept_only(places, old self)
 
   @is_crossed = List.filled_by(@letters.size, place => @is_crossed[place] or not places.has(place))
 }
