@@ -25,14 +25,16 @@ pub spec fn has_no_seat_for(request: Request, rides: [Int?], cars: [Car]) -> Boo
   }
 }
 
+pub spec fn is_fair(rides: [Int?], requests: [Request], cars: [Car]) -> Bool {
+  is_allowed(rides, requests, cars) and every rider, request in requests {
+    if rides[rider] is none { has_no_seat_for(request, rides, cars) }
+  }
+}
+
 pub fn match_riders(requests: [Request], cars: [Car]) -> Rides {
-  claim is_allowed(result, requests, cars)
+  claim is_fair(result, requests, cars)
   claim every rider, request in requests {
-    if result[rider] is none {
-      has_no_seat_for(request, result, cars)
-    } else {
-      request.to.miles < request.from.miles
-    }
+    if result[rider] is not none { request.to.miles < request.from.miles }
   }
 
   var rides: Rides = List.filled(requests.size, none)

@@ -67,6 +67,7 @@ pub type Race {
   pub readonly requests: List<Request> = [],
 }
   claim every request in @requests { @hitchhikers.get(request.rider)?.town == request.from }
+  claim every name in @awaited { @hitchhikers.has(name) }
   // Requests wait only while the cars do, and nobody has more than one in a round.
   claim every index, request in @requests {
     @phase is :asking
@@ -145,6 +146,18 @@ pub fn Race.play(edit self, name: Str, move: Move) -> List<Event> fails Refusal 
     }
   }
 
+  // A request joins the end of the queue, and only the cars move anyone.
+  claim if succeeds {
+    yet_to_ask = (old @awaited).filter(each => each != name)
+    if move is :show(_) | :show_places(_) {
+      result.first() is some(:asked(request))
+        and (old self).is_request_of(request, name, move)
+        and @has_moved_as_told(result, old self, old @requests + [request], yet_to_ask)
+    } else {
+      @has_moved_as_told(result, old self, old @requests, yet_to_ask)
+    }
+  }
+
   // A fair request, for a ride or for letters, is never refused.
   claim if (old self).has_turn(name) and (old @hitchhikers).get(name) is some(player) {
     match (old @phase, move) {
@@ -201,6 +214,13 @@ pub fn Race.time_out(edit self) -> List<Event> {
     not @owes_letters_to(name) or (old self).owes_letters_to(name)
   }
 
+  claim @has_moved_as_told(
+    result,
+    old self,
+    old @requests,
+    (old @awaited).filter(name => not (old self).may_act(name)),
+  )
+
   late = @awaited.filter(name => @may_act(name))
   @awaited.retain(name => not late.has(name))
   late.map(name => Event.timed_out(name)) + @move_on()
@@ -213,6 +233,13 @@ pub fn Race.leave(edit self, name: Str) -> List<Event> {
       == (@phase is not :over and other != name and (old self).owes_letters_to(other))
   }
 
+  claim @has_moved_as_told(
+    result,
+    old self,
+    (old @requests).filter(request => request.rider != name),
+    (old @awaited).filter(each => each != name),
+  )
+
   could_act = @may_act(name)
   @awaited.retain(each => each != name)
   @requests.retain(request => request.rider != name)
@@ -224,6 +251,7 @@ pub fn Race.leave(edit self, name: Str) -> List<Event> {
 // Goes on to whatever is next, now that someone who could act is no longer awaited.
 fn Race.move_on(edit self) -> List<Event> {
   claim @keeps_signs(old self, none) and identical(@map, old @map)
+  claim @has_moved_as_told(result, old self, old @requests, old @awaited)
   claim every name, _ in old @hitchhikers { @hitchhikers.has(name) }
   claim every name: Text {
     @owes_letters_to(name) == (@phase is not :over and (old self).owes_letters_to(name))
@@ -267,14 +295,11 @@ fn Race.end_round(edit self) -> List<Event> {
 }
 
 fn Race.drive_off(edit self) -> Event {
-  // Whoever has moved was given a seat, in a car that was going to the town that they asked for.
-  claim result is :cars_left(_, _, rides)
-    and matching.is_allowed(rides, old @requests, old @cars)
-    and every name, now in @hitchhikers {
-      (old @hitchhikers).get(name)?.town == now.town or any index, request in old @requests {
-        request.rider == name and request.to == now.town and rides[index] is not none
-      }
-    }
+  claim result is :cars_left(cars, requests, rides)
+    and cars == old @cars
+    and requests == old @requests
+    and matching.is_fair(rides, requests, cars)
+    and @has_carried(requests, rides, old self)
 
   rides = matching.match_riders(@requests, @cars)
   for index, request in @requests {
