@@ -1,5 +1,7 @@
 // Matches riders to cars. Whoever asked first has the first right to a ride, but may be moved to
 // another car that goes their way, if that makes room for someone else.
+part matching_proofs
+
 import ./car { Car, Request }
 
 // For each request, the index of the car that takes it, if any does.
@@ -25,9 +27,23 @@ pub spec fn has_no_seat_for(request: Request, rides: [Int?], cars: [Car]) -> Boo
   }
 }
 
+// Whether `rider` could only ride if someone with an earlier turn lost their ride, however everyone
+// was seated.
+pub spec fn is_crowded_out(rider: Int, rides: [Int?], requests: [Request], cars: [Car]) -> Bool {
+  every rival: Rides {
+    if is_allowed(rival, requests, cars) and rival.get(rider) is some(some(_)) {
+      any earlier in 0..rider {
+        rides.get(earlier) is some(some(_)) and rival[earlier] is none
+      }
+    }
+  }
+}
+
 pub spec fn is_fair(rides: [Int?], requests: [Request], cars: [Car]) -> Bool {
   is_allowed(rides, requests, cars) and every rider, request in requests {
-    if rides[rider] is none { has_no_seat_for(request, rides, cars) }
+    if rides[rider] is none {
+      has_no_seat_for(request, rides, cars) and is_crowded_out(rider, rides, requests, cars)
+    }
   }
 }
 
@@ -44,8 +60,24 @@ pub fn match_riders(requests: [Request], cars: [Car]) -> Rides {
       if rides[earlier] is none { has_no_seat_for(requests[earlier], rides, cars) }
     }
 
+    invariant every earlier in 0..rider {
+      if rides[earlier] is none { is_crowded_out(earlier, rides, requests, cars) }
+    }
+
     var tried = Set<Int>()
-    if with_rider(rides, rider, requests, cars, edit tried) is some(seated) { rides = seated }
+    if with_rider(rides, rider, requests, cars, edit tried) is some(seated) {
+      rides = seated
+    } else {
+      prove every rival: Rides {
+        if is_allowed(rival, requests, cars) {
+          any member in tried { rival[member] is none }
+        }
+      } by {
+        no_room_for_all(tried, rider, rides, rival, requests, cars)
+      }
+
+      prove is_crowded_out(rider, rides, requests, cars)
+    }
   }
 
   rides
@@ -62,8 +94,18 @@ fn with_rider(
   edit tried: Set<Int>,
 ) -> Rides? {
   proved require is_allowed(rides, requests, cars)
-  proved require 0 <= rider < rides.size and rides[rider] is none
-  claim if result is none { has_no_seat_for(requests[rider], rides, cars) }
+  proved require 0 <= rider < rides.size and rides[rider] is none and not tried.has(rider)
+  claim tried.has(rider) and every member in old tried { tried.has(member) }
+  claim if result is none {
+    every member in tried {
+      if not (old tried).has(member) {
+        0 <= member < rides.size
+          and (member == rider or rides[member] is not none)
+          and is_boxed_in(requests[member], tried, rides, cars)
+      }
+    }
+  }
+
   claim if result is some(seated) {
     is_allowed(seated, requests, cars)
       and (every other, ride in seated {
@@ -84,6 +126,21 @@ fn with_rider(
   }
 
   for other, ride in rides {
+    invariant tried.has(rider) and every member in old tried { tried.has(member) }
+    invariant every member in tried {
+      if not (old tried).has(member) and member != rider {
+        0 <= member < rides.size
+          and rides[member] is not none
+          and is_boxed_in(requests[member], tried, rides, cars)
+      }
+    }
+
+    invariant every passed in 0..other {
+      if rides[passed] is some(index) and goes_their_way(cars[index], requests[rider]) {
+        tried.has(passed)
+      }
+    }
+
     index = ride else continue
     if tried.has(other) or not cars[index].accepts(requests[rider]) { continue }
     var swapped = copy rides

@@ -13,7 +13,7 @@ fn all_fit(requests: [Request], cars: [Car], taken: List<Int>) -> Bool {
   false
 }
 
-test "a rider is left only if they can't fit along with those who asked earlier" (seed: u64) {
+fn six_requests_in_two_towns(seed: u64) -> (List<Request>, List<Car>) {
   var rng = random.new(seed)
   map = RoadMap(edit rng)
   cars = car.pull_up(map, map.towns[1], edit rng) + car.pull_up(map, map.towns[2], edit rng)
@@ -23,6 +23,11 @@ test "a rider is left only if they can't fit along with those who asked earlier"
     requests.push(Request { rider: "p{rider}", from, to })
   }
 
+  (requests, cars)
+}
+
+test "a rider is left only if they can't fit along with those who asked earlier" (seed: u64) {
+  (requests, cars) = six_requests_in_two_towns(seed)
   rides = match_riders(requests, cars)
   var seated = List<Request>()
   for rider, request in requests {
@@ -30,6 +35,14 @@ test "a rider is left only if they can't fit along with those who asked earlier"
     expect (rides[rider] is not none) == fits
     if fits { seated.push(request) }
   }
+}
+
+test "no larger group of riders would fit" (seed: u64) {
+  (requests, cars) = six_requests_in_two_towns(seed)
+  seated = match_riders(requests, cars).count(ride => ride is not none)
+  var groups: List<List<Request>> = [[]]
+  for request in requests { groups += groups.map(group => group + [request]) }
+  expect groups.filter(group => all_fit(group, cars, [])).map(group => group.size).max() == seated
 }
 
 expect match_riders([], []).is_empty()
