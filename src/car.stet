@@ -64,9 +64,20 @@ fn plan_route(map: RoadMap, start: Town, edit rng: Rng) -> List<Town> {
   route
 }
 
-// What hitchhikers may know of the route, with none for each secret stop.
-pub fn Car.known_route(self) -> List<Town?> {
-  List.filled_by(@ahead.size, stop => if stop == @known_stop { @ahead[stop] } else { none })
+// What anyone may know of a car that has yet to leave. `route` has none for each secret stop.
+pub data CarView { description: Str, seats: Size, at: read Town, route: List<read Town?> }
+
+pub fn Car.view(self) -> CarView {
+  CarView {
+    description: @description,
+    seats: @seats,
+    at: @at,
+    route: List.filled_by(@ahead.size, stop => if stop == @known_stop {
+      @ahead.get(stop)
+    } else {
+      none
+    }),
+  }
 }
 
 pub fn Car.accepts(self, request: Request) -> Bool {

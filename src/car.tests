@@ -8,10 +8,10 @@ test "a car follows the roads, and its driver mentions one true stop" (seed: u64
     for car in cars {
       route = [town] + car.ahead
       expect route.size is 3 | 4 or (route.size == 2 and route[1].is_on_coast())
-      expect car.known_route().count(stop => stop is not none) == 1
+      expect car.view().route.count(stop => stop is not none) == 1
       for i, stop in car.ahead {
         expect map.next_towns(route[i]).has(stop)
-        expect (car.known_route()[i] else stop) == stop
+        expect (car.view().route[i] else stop) == stop
       }
     }
   }

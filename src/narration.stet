@@ -1,68 +1,65 @@
-// Puts a race into words. A player sees only their own sign.
+// Puts one person's view of a race into words.
 import ./car { Car, Request }
-import ./race { Event, Hitchhiker, Race, last_round, min_towns, spare_sign }
+import ./race { Event, Hitchhiker, last_round, min_towns, spare_sign }
 import ./road_map { Town }
 import ./sign { Sign }
+import ./view { Position, View }
 
-// What `reader`, who may be only watching, is told of an event. `race` is as the event left it.
-pub fn describe(event: Event, race: Race, reader: Str) -> Text? {
-  text = try wording(event, race, reader)
+// What someone is told of an event, given their view of the race as the event left it.
+pub fn describe(event: Event, view: View) -> Text? {
+  text = try wording(event, view)
   if event.time_allowed() is some(time) { "{text}  ({time.seconds()} seconds)" } else { text }
 }
 
-fn wording(event: Event, race: Race, reader: Str) -> Text? {
+fn wording(event: Event, view: View) -> Text? {
   match event {
-    :began => "\n== Write your signs ==\n{map_view(race, reader)}\n{writing_prompt(race)}"
+    :began => "\n== Write your signs ==\n{map_view(view)}\n{writing_prompt(view)}"
     :sign_changed(name) => {
-      if name != reader { return none }
-      advice = if race.phase is :writing { "\nWrite it again, or type: ready" } else { "" }
-      (try sign_view(race, reader)) + advice
+      if name != view.reader { return none }
+      advice = if view.phase is :writing { "\nWrite it again, or type: ready" } else { "" }
+      (try sign_view(view)) + advice
     }
     :got_ready(name) => "{name} is ready."
-    :cars_pulled_up => "\n== Round {race.round} of {last_round} ==\n{cars_view(race)}"
+    :cars_pulled_up => "\n== Round {view.round} of {last_round} ==\n{cars_view(view)}"
     :turn_came(name) => {
-      if name != reader { return "It's {name}'s turn." }
-      "{try sign_view(race, reader)}\nYour turn. Type: show TOWN, or: pass"
+      if name != view.reader { return "It's {name}'s turn." }
+      "{try sign_view(view)}\nYour turn. Type: show TOWN, or: pass"
     }
     :asked(request) => "{request.rider} holds up {request.to.name}."
     :passed(name) => "{name} passes."
     :timed_out(name) => "{name} ran out of time."
     :cars_left(cars, requests, rides) => "\n{departures(cars, requests, rides)}"
     :letters_due => {
-      scene = "{map_view(race, reader)}\n{standings(race)}"
-      if not race.may_act(reader) { return "{scene}\nThe others are taking letters back." }
-      "{scene}\n{try sign_view(race, reader)}\n"
+      scene = "{map_view(view)}\n{standings(view)}"
+      if not view.may_act { return "{scene}\nThe others are taking letters back." }
+      "{scene}\n{try sign_view(view)}\n"
         + "Take back up to {sign.max_letters_back} letters. Type: back NUMBERS, or: pass"
     }
-    :finished => "\n== Finish ==\n{standings(race)}\n{verdict(race)}\nTo race again, type: start"
+    :finished => "\n== Finish ==\n{standings(view)}\n{verdict(view)}\nTo race again, type: start"
   }
 }
 
-fn writing_prompt(race: Race) -> Text {
+fn writing_prompt(view: View) -> Text {
   "Hide at least {min_towns} towns in up to {sign.max_letters} letters, "
     + "to be read by skipping letters.\n"
-    + "Until you do, your sign is {spare_sign(race.map).letters}. You can do better.\n"
+    + "Until you do, your sign is {spare_sign(view.map).letters}. You can do better.\n"
     + "Type: write LETTERS, then: ready"
 }
 
-pub fn map_view(race: Race, reader: Str) -> Text {
-  race.map.picture(race.hitchhikers.get(reader)?.town)
-}
+pub fn map_view(view: View) -> Text { view.map.picture(view.own?.town) }
 
 // Returns none for someone who is only watching.
-pub fn sign_view(race: Race, reader: Str) -> Text? {
-  hitchhiker = try race.hitchhikers.get(reader)
-  spelled = hitchhiker.sign.spelled_towns(race.map.towns)
+pub fn sign_view(view: View) -> Text? {
+  hitchhiker = try view.own
+  spelled = hitchhiker.sign.spelled_towns(view.map.towns)
   ahead = spelled.filter(town => hitchhiker.town.leads_to(town))
   elsewhere = spelled.filter(town => not ahead.has(town))
-  var view = "You're in {hitchhiker.town.name}, and your sign is:\n{sign_picture(hitchhiker.sign)}"
-  view.add("\nSpells, down the road: {town_list(ahead)}")
-  if not elsewhere.is_empty() { view.add("\nSpells, off your way: {town_list(elsewhere)}") }
-  if race.phase is :taking_back and race.may_act(reader) {
-    view.add(hints(hitchhiker, race.map.towns))
-  }
+  var text = "You're in {hitchhiker.town.name}, and your sign is:\n{sign_picture(hitchhiker.sign)}"
+  text.add("\nSpells, down the road: {town_list(ahead)}")
+  if not elsewhere.is_empty() { text.add("\nSpells, off your way: {town_list(elsewhere)}") }
+  if view.phase is :taking_back and view.may_act { text.add(hints(hitchhiker, view.map.towns)) }
 
-  view
+  text
 }
 
 // A line for each town down the road that taking letters back would let the sign spell.
@@ -94,15 +91,16 @@ fn town_list(towns: [Town]) -> Text {
   if towns.is_empty() { "nothing" } else { towns.map(town => town.name).join(" ") }
 }
 
-pub fn cars_view(race: Race) -> Text {
-  if race.cars.is_empty() { return "No cars are waiting." }
+pub fn cars_view(view: View) -> Text {
+  if view.cars.is_empty() { return "No cars are waiting." }
   var lines = List<Text>()
-  for cars in race.cars.chunks_by(car => car.at) {
+  for cars in view.cars.chunks_by(car => car.at) {
     town = cars[0].at
-    waiting = race.hitchhikers.filter((_, hitchhiker) => hitchhiker.town == town).keys()
+    waiting =
+      view.positions.filter(position => position.town == town).map(position => position.name)
     lines.push("Pulling up in {town.name}, for {waiting.join(", ")}:")
     for car in cars {
-      route = car.known_route().map(stop => stop?.name else "?").join(" > ")
+      route = car.route.map(stop => stop?.name else "?").join(" > ")
       lines.push(
         "  {car.description.pad_end(20)} {car.seats.with_noun("seat", "seats").pad_end(8)} {route}"
       )
@@ -134,19 +132,18 @@ fn departures(cars: [Car], requests: [Request], rides: [Int?]) -> Text {
   lines.join("\n")
 }
 
-pub fn standings(race: Race) -> Text {
+pub fn standings(view: View) -> Text {
   var lines: List<Text> = ["Nearest the coast:"]
-  for entry in race.hitchhikers.entry_list().sorted_by(entry => entry.value.town.miles) {
-    town = entry.value.town
+  for Position { name, town } in view.positions.sorted_by(position => position.town.miles) {
     distance = if town.is_on_coast() { "at the sea" } else { "{town.miles} miles to go" }
-    lines.push("  {entry.key.pad_end(12)} {town.name.pad_end(8)} {distance}")
+    lines.push("  {name.pad_end(12)} {town.name.pad_end(8)} {distance}")
   }
 
   lines.join("\n")
 }
 
-fn verdict(race: Race) -> Text {
-  match race.leaders() {
+fn verdict(view: View) -> Text {
+  match view.leaders().map(leader => leader.name) {
     [] => "Every hitchhiker has gone home."
     [winner] => "{winner} wins!"
     winners => "{winners.join(" and ")} share the win!"

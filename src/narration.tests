@@ -1,4 +1,5 @@
 import random
+import ./race { Race }
 
 fn is_hidden_in(word: Str, letters: Str) -> Bool {
   if word.is_empty() { return true }
@@ -11,7 +12,7 @@ test "the towns that are printed are just those in the letters that are printed"
   var race = Race(["ann"], seed), rng = random.stream(seed, 1)
   _ = race.play("ann", :write(spare_sign(race.map).letters + "EA"))
   while race.phase is not :over {
-    view = sign_view(race, "ann") else panic("ann is racing")
+    view = sign_view(race.view("ann")) else panic("ann is racing")
     lines = view.lines()
     listed = lines
       .filter(line => line.starts_with("Spells"))

@@ -8,6 +8,7 @@ import ./matching { Rides }
 import ./refusal { Refusal }
 import ./road_map { RoadMap, Town }
 import ./sign { Sign }
+import ./view { Position, View }
 
 pub const last_round = 8
 pub const min_towns = 3
@@ -56,15 +57,16 @@ fn Hitchhiker.ask(edit self, name: Str, town: Town, places: [Int]) -> Request {
   Request { rider: name, from: @town, to: town }
 }
 
+// The signs and the cars are private, so that other modules can learn of them only through `view`.
 pub type Race {
   rng: Rng,
   pub readonly map: RoadMap,
-  pub readonly hitchhikers: Map<Text, Hitchhiker>,
+  hitchhikers: Map<Text, Hitchhiker>,
   pub readonly phase: Phase = :writing,
   pub readonly awaited: List<Text>,  // who has yet to act in this phase, in order of turn
   pub readonly round: Int = 0,
-  pub readonly cars: List<Car> = [],
-  pub readonly requests: List<Request> = [],
+  cars: List<Car> = [],
+  requests: List<Request> = [],
 }
   claim every request in @requests { @hitchhikers.get(request.rider)?.town == request.from }
   claim every name in @awaited { @hitchhikers.has(name) }
@@ -124,7 +126,7 @@ fn checked_sign(letters: Str, map: RoadMap) -> Sign fails Refusal {
   written
 }
 
-pub fn Race.may_act(self, name: Str) -> Bool {
+fn Race.may_act(self, name: Str) -> Bool {
   if @phase is :asking { @awaited.first() == name } else { @awaited.has(name) }
 }
 
@@ -318,19 +320,22 @@ fn Race.finish(edit self) -> List<Event> {
   [:finished]
 }
 
-// Everyone who is nearest the coast. At the end of the race they share the win.
-pub fn Race.leaders(self) -> List<Text> {
-  claim every name in result { @hitchhikers.has(name) }
-  claim every name, hitchhiker in @hitchhikers {
-    result.has(name) == every _, other in @hitchhikers { hitchhiker.town.miles <= other.town.miles }
-  }
-
-  var leaders = List<Text>()
-  for name, hitchhiker in @hitchhikers {
-    if not @hitchhikers.any((_, other) => other.town.miles < hitchhiker.town.miles) {
-      leaders.push(name)
+pub fn Race.view(self, reader: Str) -> View {
+  claim result.own == @hitchhikers.get(reader)
+  claim result.positions.size == @hitchhikers.size
+    and every index, entry in @hitchhikers.entry_list() {
+      result.positions[index].name == entry.key and result.positions[index].town == entry.value.town
     }
-  }
 
-  leaders
+  View {
+    reader,
+    own: @hitchhikers.get(reader),
+    may_act: @may_act(reader),
+    map: @map,
+    phase: @phase,
+    round: @round,
+    awaited: @awaited,
+    positions: @hitchhikers.map((name, hitchhiker) => Position { name, town: hitchhiker.town }),
+    cars: @cars.map(car => car.view()),
+  }
 }

@@ -13,6 +13,8 @@ fn first_round() -> Race {
 
 fn Race.at(self, name: Str) -> Hitchhiker { @hitchhikers.get(name) else panic("not racing") }
 
+fn Race.winners(self) -> List<Text> { @view("").leaders().map(leader => copy leader.name) }
+
 fn Race.face(self, name: Str) -> Text {
   sign = @at(name).sign
   List
@@ -73,13 +75,13 @@ test "whoever leaves gives up their turn and their seat" {
   _ = race.play("bob", :show("ALE"))
   expect race.leave("cat").last() == :letters_due
   expect race.at("bob").town.name == "ALE"
-  expect race.leave("bob") == [:finished] and race.leaders().is_empty()
+  expect race.leave("bob") == [:finished] and race.winners().is_empty()
 }
 
 test "the race ends after eight rounds, and a tie is shared" {
   var race = first_round()
   for _ in 0..8 * 3 { _ = race.play(race.awaited[0], :pass) }
-  expect race.phase is :over and race.leaders() == ["ann", "bob", "cat"]
+  expect race.phase is :over and race.winners() == ["ann", "bob", "cat"]
 }
 
 fn random_move(race: Race, hitchhiker: Hitchhiker, edit rng: Rng) -> Move {

@@ -44,7 +44,7 @@ pub fn Room.leave(edit self, name: Str, now: MonotonicTime) -> List<Notice> {
 pub fn Room.obey(edit self, name: Str, command: RoomCommand, now: MonotonicTime) -> List<Notice>
     fails Refusal {
   match command {
-    :look(topic) => [Notice { to: name, text: @view(name, topic) }]
+    :look(topic) => [Notice { to: name, text: @look(name, topic) }]
     :start => {
       if @race is not none { fail Refusal.race_under_way }
       @race = Race(@members, @rng.next())
@@ -58,14 +58,15 @@ pub fn Room.obey(edit self, name: Str, command: RoomCommand, now: MonotonicTime)
   }
 }
 
-fn Room.view(self, name: Str, topic: Topic) -> Text fails Refusal {
+fn Room.look(self, name: Str, topic: Topic) -> Text fails Refusal {
   if topic is :who and @race is none { return @roll_call() }
   race = @race else fail Refusal.no_race
+  view = race.view(name)
   match topic {
-    :map => narration.map_view(race, name)
-    :sign => narration.sign_view(race, name) else fail Refusal.not_racing
-    :cars => narration.cars_view(race)
-    :who => "{@roll_call()}\n{narration.standings(race)}\nYet to act: {race.awaited.join(", ")}."
+    :map => narration.map_view(view)
+    :sign => narration.sign_view(view) else fail Refusal.not_racing
+    :cars => narration.cars_view(view)
+    :who => "{@roll_call()}\n{narration.standings(view)}\nYet to act: {view.awaited.join(", ")}."
   }
 }
 
@@ -87,10 +88,9 @@ fn Room.follow(edit self, events: [Event], now: MonotonicTime) -> List<Notice> {
   race = @race else return []
   var notices = List<Notice>()
   for member in @members {
+    view = race.view(member)
     for event in events {
-      if narration.describe(event, race, member) is some(text) {
-        notices.push(Notice { to: member, text })
-      }
+      if narration.describe(event, view) is some(text) { notices.push(Notice { to: member, text }) }
     }
   }
 
