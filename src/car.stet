@@ -80,6 +80,14 @@ pub fn Car.view(self) -> CarView {
   }
 }
 
+// Whether the cars differ only in the stops that their drivers don't mention.
+pub spec fn Car.looks_like(self, other: Car) -> Bool {
+  (@description, @seats, @at) == (other.description, other.seats, other.at)
+    and @ahead.size == other.ahead.size
+    and @known_stop == other.known_stop
+    and @ahead.get(@known_stop) == other.ahead.get(@known_stop)
+}
+
 pub fn Car.accepts(self, request: Request) -> Bool {
   request.from == @at and @ahead.has(request.to)
 }

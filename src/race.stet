@@ -1,6 +1,6 @@
 // The rules of one race. Everyone writes a sign. Then in each round cars pull up, the hitchhikers
 // ask for rides in turn, the cars leave, and those who asked take a few letters back.
-part race_rules
+part race_rules, race_secrets
 
 import random { Rng }
 import ./car { Car, Request }
@@ -130,6 +130,43 @@ fn Race.may_act(self, name: Str) -> Bool {
   if @phase is :asking { @awaited.first() == name } else { @awaited.has(name) }
 }
 
+// Returns what the move announces, and the sign that it leaves the player with. It's given only
+// their view, so that a refusal can't give a secret away.
+fn judge(move: Move, view: View) -> (Event, Sign) fails Refusal {
+  name = view.reader
+  var hitchhiker = copy view.own else fail Refusal.not_racing
+  if not view.may_act { fail Refusal.not_your_turn }
+  event: Event = match (view.phase, move) {
+    (:writing, :write(letters)) => {
+      hitchhiker.sign = checked_sign(letters, view.map)
+      :sign_changed(name)
+    }
+    (:writing, :ready) => :got_ready(name)
+    (:writing, _) => fail Refusal.sign_expected
+    (:asking, :show(town_name)) => {
+      town = view.map.town_named(town_name) else fail Refusal.no_such_town
+      places = hitchhiker.sign.find(town.name) else fail Refusal.cannot_spell
+      :asked(hitchhiker.ask(name, town, places))
+    }
+    (:asking, :show_places(places)) => {
+      town = view.map.towns.first_where(town => hitchhiker.sign.reads(places, town.name))
+        else fail Refusal.not_a_town
+      :asked(hitchhiker.ask(name, town, places))
+    }
+    (:asking, :pass) => :passed(name)
+    (:asking, _) => fail Refusal.request_expected
+    (:taking_back, :take_back(places)) => {
+      hitchhiker.sign.take_back(places)
+      :sign_changed(name)
+    }
+    (:taking_back, :pass) => :passed(name)
+    (:taking_back, _) => fail Refusal.letters_back_expected
+    (:over, _) => fail Refusal.not_racing
+  }
+
+  (event, hitchhiker.sign)
+}
+
 pub fn Race.play(edit self, name: Str, move: Move) -> List<Event> fails Refusal {
   claim if fails { identical(self, old self) } else { (old self).has_turn(name) }
 
@@ -173,37 +210,16 @@ pub fn Race.play(edit self, name: Str, move: Move) -> List<Event> fails Refusal 
     }
   }
 
-  may_act = @may_act(name)
-  edit hitchhiker = @hitchhikers.get(name) else fail Refusal.not_racing
-  if not may_act { fail Refusal.not_your_turn }
-  event: Event = match (@phase, move) {
-    (:writing, :write(letters)) => {
-      hitchhiker.sign = checked_sign(letters, @map)
-      return [:sign_changed(name)]  // They may write it again until they're ready.
-    }
-    (:writing, :ready) => :got_ready(name)
-    (:writing, _) => fail Refusal.sign_expected
-    (:asking, :show(town_name)) => {
-      town = @map.town_named(town_name) else fail Refusal.no_such_town
-      places = hitchhiker.sign.find(town.name) else fail Refusal.cannot_spell
-      :asked(hitchhiker.ask(name, town, places))
-    }
-    (:asking, :show_places(places)) => {
-      town = @map.towns.first_where(town => hitchhiker.sign.reads(places, town.name))
-        else fail Refusal.not_a_town
-      :asked(hitchhiker.ask(name, town, places))
-    }
-    (:asking, :pass) => :passed(name)
-    (:asking, _) => fail Refusal.request_expected
-    (:taking_back, :take_back(places)) => {
-      hitchhiker.sign.take_back(places)
-      :sign_changed(name)
-    }
-    (:taking_back, :pass) => :passed(name)
-    (:taking_back, _) => fail Refusal.letters_back_expected
-    (:over, _) => fail Refusal.not_racing
+  // What the player can see decides whether they're refused, why, and what's announced.
+  claim if judge(move, (old self).view(name)) fails refusal { fails refusal }
+  claim if judge(move, (old self).view(name)) returns (event, _) {
+    succeeds and result.first() == event
   }
 
+  (event, sign) = judge(move, @view(name))
+  edit hitchhiker = @hitchhikers.get(name) else panic("only a hitchhiker's move is accepted")
+  hitchhiker.sign = sign
+  if move is :write(_) { return [event] }  // They may write it again until they're ready.
   if event is :asked(request) { @requests.push(request) }
   @awaited.retain(each => each != name)
   [event] + @move_on()

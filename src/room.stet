@@ -43,6 +43,11 @@ pub fn Room.leave(edit self, name: Str, now: MonotonicTime) -> List<Notice> {
 
 pub fn Room.obey(edit self, name: Str, command: RoomCommand, now: MonotonicTime) -> List<Notice>
     fails Refusal {
+  // Only whoever looks is told what they see.
+  claim if command is :look(topic) and succeeds {
+    result is [notice] and notice.to == name and notice.text == (old self).look(name, topic)
+  }
+
   match command {
     :look(topic) => [Notice { to: name, text: @look(name, topic) }]
     :start => {
@@ -70,6 +75,18 @@ fn Room.look(self, name: Str, topic: Topic) -> Text fails Refusal {
   }
 }
 
+pub proof fn a_look_has_no_secrets(one: Room, other: Room, name: Str, topic: Topic) {
+  require one.members == other.members
+  require one.race is some(race) and other.race is some(twin) and race.looks_like(twin, name)
+
+  claim if one.look(name, topic) returns text { other.look(name, topic) == text }
+  claim if one.look(name, topic) fails refusal { other.look(name, topic) fails refusal }
+
+  if one.race is some(first) and other.race is some(second) {
+    race.a_view_has_no_secrets(first, second, name)
+  }
+}
+
 fn Room.roll_call(self) -> Text { "By the road: {@members.join(", ")}." }
 
 pub fn Room.is_overdue(self, now: MonotonicTime) -> Bool {
@@ -85,6 +102,13 @@ pub fn Room.keep_time(edit self, now: MonotonicTime) -> List<Notice> {
 
 // Tells each member what has just happened, sets the next deadline, and drops a race that's over.
 fn Room.follow(edit self, events: [Event], now: MonotonicTime) -> List<Notice> {
+  // Each notice is worded from the view of the member who gets it.
+  claim every notice in result {
+    old @race is some(race) and any event in events {
+      narration.describe(event, race.view(notice.to)) == notice.text
+    }
+  }
+
   race = @race else return []
   var notices = List<Notice>()
   for member in @members {
