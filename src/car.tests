@@ -1,3 +1,12 @@
+// Sends the car through other towns, wherever its driver has mentioned none.
+pub fn change_secrets(edit car: Car, map: RoadMap, edit rng: Rng) {
+  for index, edit stop in car.ahead {
+    if index == car.known_stop { continue }
+    others = map.towns.filter(town => town.row == stop.row and town != stop)
+    stop = others[rng.below(others.size)]
+  }
+}
+
 test "a car follows the roads, and its driver mentions one true stop" (seed: u64) {
   var rng = random.new(seed)
   map = RoadMap(edit rng)

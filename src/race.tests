@@ -1,3 +1,5 @@
+import ./bot
+
 // road_map.tests draws this seed's map. Its first cars have one seat each, and their routes are
 // ALE MARL, ORE MALT ARLEN, and ORE SALE ARLEN.
 fn first_round() -> Race {
@@ -20,6 +22,23 @@ fn Race.face(self, name: Str) -> Text {
   List
     .filled_by(sign.letters.size, i => if sign.is_crossed[i] { '-' } else { sign.letters[i] })
     .utf8_lossy()
+}
+
+pub fn change_secret_stops(edit race: Race, edit rng: Rng) {
+  for edit each in race.cars { car.change_secrets(edit each, race.map, edit rng) }
+}
+
+// Gives everyone but `reader` some other sign, which starts with `word` and may spell nothing else.
+pub fn change_other_signs(edit race: Race, reader: Str, word: Str, edit rng: Rng) {
+  for name, edit hitchhiker in race.hitchhikers {
+    if name == reader { continue }
+    var other =
+      Sign((word + bot.random_letters(edit rng)).first_bytes(rng.between(max(word.size, 3), 14)))
+    places = List.filled_by(other.letters.size, place => place)
+    share = rng.float()
+    other.cross_out_all_but(places.filter(place => place < word.size or rng.chance(share)))
+    hitchhiker.sign = other
+  }
 }
 
 test "a sign is a short string of letters that spells several towns" {

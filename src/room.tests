@@ -1,3 +1,6 @@
+import ./bot
+import ./race { change_other_signs, change_secret_stops }
+
 test "only a new turn or phase restarts the clock" {
   start = Clock.monotonic()
   var room = Room(1)
@@ -40,4 +43,85 @@ test "whatever players do, their race ends once they fall silent" (seed: u64, st
   }
 
   expect room.race is none
+}
+
+type Action = join(Text) | leave(Text) | send(Text, RoomCommand) | run_out_of_time
+
+// Carries out the action, and returns all that `reader` is sent because of it.
+fn Room.sent_to(edit self, reader: Str, action: Action) -> List<Text> {
+  now = Clock.monotonic()
+  notices = match action {
+    :join(name) => @join(name)
+    :leave(name) => @leave(name, now)
+    :send(name, order) => @obey(name, order, now)
+    :run_out_of_time => @keep_time(@deadline else now)
+  } catch refusal {
+    return if action is :send(name, _) and name == reader { [refusal.explanation()] } else { [] }
+  }
+
+  notices.filter(notice => notice.to == reader).map(notice => notice.text)
+}
+
+fn random_action(room: Room, race: Race, edit rng: Rng) -> Action {
+  actor = race.awaited[if race.phase is :asking { 0 } else { rng.below(race.awaited.size) }]
+  anyone = room.members[rng.below(room.members.size)]
+  match rng.below(50) {
+    0 => :leave(anyone)
+    1 | 2 => :join("p{rng.below(4)}")
+    3..=5 => :run_out_of_time
+    6..=9 => :send(anyone, :look(Topic.all[rng.below(Topic.all.size)]))
+    10..=14 => :send(anyone, :play(:show(race.map.towns[rng.below(race.map.towns.size)].name)))
+    else => :send(actor, :play(bot.next_move(race.view(actor), edit rng)))
+  }
+}
+
+// Returns a room and an action that `reader` must not be able to tell from the real ones.
+fn other_world(room: Room, action: Action, reader: Str, edit rng: Rng) -> (Room, Action) {
+  var twin = copy room
+  edit race = twin.race else panic("a race is on")
+
+  // Once the last turn is over, the cars leave and their routes are no secret.
+  may_leave = race.awaited.size == 1 and action is :leave(_) | :send(_, :play(_)) | :run_out_of_time
+  if not may_leave { change_secret_stops(edit race, edit rng) }
+
+  // If the real sign can show a town, so can the other.
+  var word = ""
+  if action is :send(name, :play(:show(town)))
+      and race.view(name).own?.sign.find(town) is not none {
+    word = town
+  }
+
+  change_other_signs(edit race, reader, word, edit rng)
+  other_action: Action = match action {
+    :send(name, :play(move)) if name != reader => :send(name, :play(match move {
+      :write(_) => :write(bot.random_letters(edit rng))
+      :show(_) if word.is_empty() => :show("PARIS")
+      :take_back(_) => {
+        own = race.view(name).own else panic("only a hitchhiker takes letters back")
+        :take_back(rng.sample(bot.crossed_places(own.sign), Size(rng.below(4))))
+      }
+      else => move
+    }))
+    else => action
+  }
+
+  (twin, other_action)
+}
+
+test "what a player or a watcher is sent doesn't depend on a secret" (seed: u64) {
+  var room = Room(seed), rng = random.stream(seed, 1)
+  for player in 0..4 { _ = room.join("p{player}") }
+  _ = room.obey("p0", :start, Clock.monotonic())
+  _ = room.join("watcher")
+  while copy room.race is some(race) {
+    action = random_action(room, race, edit rng)
+    reader = copy room.members[rng.below(room.members.size)]
+    (other_room, other_action) = other_world(room, action, reader, edit rng)
+    var twin = other_room
+    expect room.sent_to(reader, action) == twin.sent_to(reader, other_action)
+    for topic in Topic.all {
+      look = Action.send(reader, :look(topic))
+      expect room.sent_to(reader, look) == twin.sent_to(reader, look)
+    }
+  }
 }
