@@ -1,5 +1,7 @@
 // A cardboard sign. Its letters are written once, and after that only the crossings change.
 // A "place" is a letter's position, counted from 0 here and from 1 in what players see.
+part sign_proofs
+
 import ./refusal { Refusal }
 import ./road_map { Town }
 
@@ -124,13 +126,50 @@ pub fn Sign.take_back(edit self, places: [Int]) fails Refusal {
   @is_crossed = is_crossed
 }
 
+// Whether the places run from left to right, stop before `end`, and hold the word's letters. Some
+// may be crossed out.
+spec fn Sign.hides_at(self, places: [Int], word: [u8], end: Int) -> Bool {
+  places.size == word.size
+    and (every i in 1..places.size { places[i - 1] < places[i] })
+    and every i, place in places { 0 <= place < end and @letters.bytes.get(place) == word[i] }
+}
+
+spec fn Sign.crossed_among(self, places: [Int]) -> [Int] {
+  places.filter(place => @is_crossed.get(place) == true)
+}
+
+// Whether `answer` has the crossed-out places in a way to read `word` before `end`, and no other
+// way has fewer. It's none only if there's no way at all.
+pub spec fn Sign.is_fewest_missing(self, answer: List<Int>?, word: [u8], end: Int) -> Bool {
+  (if answer is some(missing) {
+    any way: List<Int> { @hides_at(way, word, end) and @crossed_among(way) == missing }
+  })
+    and every way: List<Int> {
+      if @hides_at(way, word, end) {
+        answer is some(missing) and missing.size <= @crossed_among(way).size
+      }
+    }
+}
+
 // Returns the fewest crossed-out places that would have to come back for the sign to spell `word`.
 pub fn Sign.missing_places(self, word: [u8]) -> List<Int>? {
+  claim @is_fewest_missing(result, word, @letters.size)
+
   // The best answer so far for each prefix of the word, by its length.
   var best: List<List<Int>?> = List.filled(word.size + 1, none)
   best[0] = List<Int>()
   for place, letter in @letters.bytes {
+    invariant best.size == word.size + 1
+    invariant every size in 0..=word.size { @is_fewest_missing(best[size], word[..size], place) }
+
     for length in reverse 0..word.size {
+      invariant best.size == word.size + 1
+      invariant every size in 0..=length { @is_fewest_missing(best[size], word[..size], place) }
+      invariant every size in length + 1..=word.size {
+        @is_fewest_missing(best[size], word[..size], place + 1)
+      }
+
+      proof one_more_letter(self, word[..length + 1], place, best[length], best[length + 1])
       if word[length] != letter { continue }
       var places = best[length] else continue
       if @is_crossed[place] { places.push(place) }
