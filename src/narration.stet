@@ -1,6 +1,7 @@
 // Puts one person's view of a race into words.
+import ./advice { Hint, Spelled }
 import ./car { Car, Request }
-import ./race { Event, Hitchhiker, last_round, min_towns, spare_sign }
+import ./race { Event, last_round, min_towns, spare_sign }
 import ./road_map { Town }
 import ./sign { Sign }
 import ./view { Position, View }
@@ -16,8 +17,8 @@ fn wording(event: Event, view: View) -> Text? {
     :began => "\n== Write your signs ==\n{map_view(view)}\n{writing_prompt(view)}"
     :sign_changed(name) => {
       if name != view.reader { return none }
-      advice = if view.phase is :writing { "\nWrite it again, or type: ready" } else { "" }
-      (try sign_view(view)) + advice
+      prompt = if view.phase is :writing { "\nWrite it again, or type: ready" } else { "" }
+      (try sign_view(view)) + prompt
     }
     :got_ready(name) => "{name} is ready."
     :cars_pulled_up => "\n== Round {view.round} of {last_round} ==\n{cars_view(view)}"
@@ -51,25 +52,21 @@ pub fn map_view(view: View) -> Text { view.map.picture(view.own?.town) }
 // Returns none for someone who is only watching.
 pub fn sign_view(view: View) -> Text? {
   hitchhiker = try view.own
-  spelled = hitchhiker.sign.spelled_towns(view.map.towns)
-  ahead = spelled.filter(town => hitchhiker.town.leads_to(town))
-  elsewhere = spelled.filter(town => not ahead.has(town))
+  Spelled { ahead, elsewhere } = advice.spelled(hitchhiker.sign, hitchhiker.town, view.map.towns)
   var text = "You're in {hitchhiker.town.name}, and your sign is:\n{sign_picture(hitchhiker.sign)}"
   text.add("\nSpells, down the road: {town_list(ahead)}")
   if not elsewhere.is_empty() { text.add("\nSpells, off your way: {town_list(elsewhere)}") }
-  if view.phase is :taking_back and view.may_act { text.add(hints(hitchhiker, view.map.towns)) }
+  if view.phase is :taking_back and view.may_act {
+    text.add(hint_list(advice.hints(hitchhiker.sign, hitchhiker.town, view.map.towns)))
+  }
 
   text
 }
 
-// A line for each town down the road that taking letters back would let the sign spell.
-fn hints(hitchhiker: Hitchhiker, towns: [Town]) -> Text {
+fn hint_list(hints: [Hint]) -> Text {
   var text = ""
-  for town in towns.filter(town => hitchhiker.town.leads_to(town)) {
-    places = hitchhiker.sign.missing_places(town.name) else continue
-    if 1 <= places.size <= sign.max_letters_back {
-      text.add("\n  {town.name.pad_end(8)} back {places.map(place => "{place + 1}").join(" ")}")
-    }
+  for Hint { town, places } in hints {
+    text.add("\n  {town.name.pad_end(8)} back {places.map(place => "{place + 1}").join(" ")}")
   }
 
   if text.is_empty() { text } else { "\nWith a few letters back, it would also spell:{text}" }

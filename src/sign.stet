@@ -103,6 +103,14 @@ pub spec fn Sign.has_taken_back(self, places: [Int], before: Sign) -> Bool {
   }
 }
 
+// Whether some letters could be taken back, after which the sign would spell `word`.
+pub spec fn Sign.could_regain(self, word: [u8]) -> Bool {
+  any places: List<Int> {
+    @may_take_back(places)
+      and any after: Sign { after.has_taken_back(places, self) and after.can_spell(word) }
+  }
+}
+
 // Rubs out the crossings at `places`, or else changes nothing.
 pub fn Sign.take_back(edit self, places: [Int]) fails Refusal {
   claim succeeds == (old self).may_take_back(places)

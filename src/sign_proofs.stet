@@ -19,6 +19,27 @@ pub proof fn a_hint_works(sign: Sign, word: [u8], missing: List<Int>) {
   }
 }
 
+// If taking letters back would let the sign spell a new word, then one to three are missing.
+pub proof fn no_hint_is_missed(sign: Sign, word: [u8], answer: List<Int>?) {
+  require sign.is_fewest_missing(answer, word, sign.letters.size)
+  claim (answer is some(missing) and missing.is_empty()) == sign.can_spell(word)
+  claim if sign.could_regain(word) { answer is some(missing) and missing.size <= 3 }
+
+  prove every places: List<Int> {
+    every after: Sign {
+      every way: List<Int> {
+        if sign.may_take_back(places)
+            and after.has_taken_back(places, sign)
+            and after.spells_at(way, word) {
+          sign.hides_at(way, word, sign.letters.size) and sign.crossed_among(way).size <= 3
+        }
+      }
+    }
+  } by {
+    pigeonhole(sign.crossed_among(way), place => place, places)
+  }
+}
+
 // The best way to read a word either ends with the letter at `place`, or does without it.
 proof fn one_more_letter(
   sign: Sign,
