@@ -64,12 +64,14 @@ pub type Race {
   hitchhikers: Map<Text, Hitchhiker>,
   pub readonly phase: Phase = :writing,
   pub readonly awaited: List<Text>,  // who has yet to act in this phase, in order of turn
+  next_turns: List<Text>,            // the order of turns in the next round
   pub readonly round: Int = 0,
   cars: List<Car> = [],
   requests: List<Request> = [],
 }
   claim every request in @requests { @hitchhikers.get(request.rider)?.town == request.from }
   claim every name in @awaited { @hitchhikers.has(name) }
+  claim every name: Text { @next_turns.has(name) == @hitchhikers.has(name) }
   // Requests wait only while the cars do, and nobody has more than one in a round.
   claim every index, request in @requests {
     @phase is :asking
@@ -104,7 +106,13 @@ pub fn Race.new(names: [Text], seed: u64) -> Race {
   var rng = random.new(seed)
   map = RoadMap(edit rng)
   hitchhiker = Hitchhiker { town: map.start(), sign: spare_sign(map) }
-  Race { rng, hitchhikers: Map.of(names, name => (name, hitchhiker)), map, awaited: copy names }
+  Race {
+    rng,
+    hitchhikers: Map.of(names, name => (name, hitchhiker)),
+    map,
+    awaited: copy names,
+    next_turns: copy names,
+  }
 }
 
 // The sign of anyone who doesn't write their own. It lists the first towns down one road.
@@ -260,6 +268,7 @@ pub fn Race.leave(edit self, name: Str) -> List<Event> {
 
   could_act = @may_act(name)
   @awaited.retain(each => each != name)
+  @next_turns.retain(each => each != name)
   @requests.retain(request => request.rider != name)
   @hitchhikers.retain((each, _) => each != name)
   if @hitchhikers.is_empty() { return @finish() }
@@ -286,6 +295,9 @@ fn Race.move_on(edit self) -> List<Event> {
 fn Race.begin_round(edit self) -> List<Event> {
   proved require @requests.is_empty()
 
+  // Everyone in the race gets a turn.
+  claim every name, _ in @hitchhikers { @awaited.has(name) }
+
   @round += 1
   @phase = :asking
   for town in @map.towns {
@@ -295,10 +307,9 @@ fn Race.begin_round(edit self) -> List<Event> {
   }
 
   // Whoever asks first has the first right to a seat, so that turn goes around.
-  names = @hitchhikers.keys()
-  first = (@round - 1) % names.size
-  @awaited = names[first..] + names[..first]
-  [:cars_pulled_up, :turn_came(names[first])]
+  @awaited = @next_turns
+  @next_turns = @awaited[1..] + @awaited[..1]
+  [:cars_pulled_up, :turn_came(@awaited[0])]
 }
 
 fn Race.end_round(edit self) -> List<Event> {

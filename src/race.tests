@@ -97,6 +97,17 @@ test "whoever leaves gives up their turn and their seat" {
   expect race.leave("bob") == [:finished] and race.winners().is_empty()
 }
 
+test "the first turn moves on by one player, whoever leaves" {
+  var race = first_round()
+  for _ in 0..3 { _ = race.play(race.awaited[0], :pass) }
+  expect race.awaited == ["bob", "cat", "ann"]
+
+  leaver = each("ann", "bob", "cat")
+  _ = race.leave(leaver)
+  while race.round == 2 { _ = race.play(race.awaited[0], :pass) }
+  expect race.awaited.join(" ") == ["cat", "ann", "bob"].filter(name => name != leaver).join(" ")
+}
+
 test "the race ends after eight rounds, and a tie is shared" {
   var race = first_round()
   for _ in 0..8 * 3 { _ = race.play(race.awaited[0], :pass) }
