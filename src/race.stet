@@ -99,6 +99,24 @@ pub type Race {
       }
     }
   }
+  // Only a move can leave someone owed letters.
+  claim every pub method except [play] {
+    every name: Text {
+      not @owes_letters_to(name) or (old self).owes_letters_to(name)
+    }
+  }
+  // Nobody gets anywhere unless a car beside them was going there.
+  claim every method {
+    every name, now in @hitchhikers {
+      if (old @hitchhikers).get(name) is some(before) and before.town != now.town {
+        any car in old @cars { car.at == before.town and car.ahead.has(now.town) }
+      }
+    }
+  }
+  // Nobody is dropped from the race.
+  claim every pub method except [leave] {
+    every name, _ in old @hitchhikers { @hitchhikers.has(name) }
+  }
 
 pub fn Race.new(names: [Text], seed: u64) -> Race {
   claim every name: Text { not result.owes_letters_to(name) }
@@ -236,10 +254,6 @@ pub fn Race.play(edit self, name: Str, move: Move) -> List<Event> fails Refusal 
 // Goes on without those who should have acted by now. They keep their signs as they are.
 pub fn Race.time_out(edit self) -> List<Event> {
   claim @keeps_signs(old self, none)
-  claim every name: Text {
-    not @owes_letters_to(name) or (old self).owes_letters_to(name)
-  }
-
   claim @has_moved_as_told(
     result,
     old self,
@@ -253,6 +267,7 @@ pub fn Race.time_out(edit self) -> List<Event> {
 }
 
 pub fn Race.leave(edit self, name: Str) -> List<Event> {
+  claim every other, _ in old @hitchhikers { @hitchhikers.has(other) == (other != name) }
   claim @keeps_signs(old self, none)
   claim every other: Text {
     @owes_letters_to(other)
