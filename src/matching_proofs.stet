@@ -11,6 +11,7 @@ spec fn is_boxed_in(request: Request, group: Set<Int>, rides: [Int?], cars: [Car
   }
 }
 
+// If a boxed-in group has someone without a seat, then so does it in any `rival` seating.
 proof fn no_room_for_all(
   group: Set<Int>,
   rider: Int,
@@ -66,7 +67,7 @@ proof fn full_cars_hold_most(rides: [Int?], rival: [Int?], wanted: [Bool], end: 
   if end > 0 {
     full_cars_hold_most(rides, rival, wanted, end - 1)
     add_a_car(rides, wanted, end - 1)
-    add_a_car(rival, wanted, end - 1)
+    add_a_car(rival, wanted, end - 1)  // Both counts grow by the riders in that car.
   }
 }
 

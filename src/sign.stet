@@ -167,11 +167,10 @@ pub fn Sign.missing_places(self, word: [u8]) -> List<Int>? {
   var best: List<List<Int>?> = List.filled(word.size + 1, none)
   best[0] = List<Int>()
   for place, letter in @letters.bytes {
-    invariant best.size == word.size + 1
     invariant every size in 0..=word.size { @is_fewest_missing(best[size], word[..size], place) }
 
     for length in reverse 0..word.size {
-      invariant best.size == word.size + 1
+      // The shorter prefixes haven't been offered this letter yet, so none of them uses it twice.
       invariant every size in 0..=length { @is_fewest_missing(best[size], word[..size], place) }
       invariant every size in length + 1..=word.size {
         @is_fewest_missing(best[size], word[..size], place + 1)

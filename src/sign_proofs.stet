@@ -9,14 +9,6 @@ pub proof fn a_hint_works(sign: Sign, word: [u8], missing: List<Int>) {
   claim every after: Sign {
     if after.has_taken_back(missing, sign) { after.can_spell(word) }
   }
-
-  prove every way: List<Int> {
-    if sign.hides_at(way, word, sign.letters.size) and sign.crossed_among(way) == missing {
-      (missing.size > 3 or sign.may_take_back(missing)) and every after: Sign {
-        if after.has_taken_back(missing, sign) { after.spells_at(way, word) }
-      }
-    }
-  }
 }
 
 // If taking letters back would let the sign spell a new word, then one to three are missing.
@@ -65,6 +57,8 @@ proof fn one_more_letter(
   }
 
   start_of_word = word[..word.size - 1]
+
+  // A way that ends with this letter is a way to read the start of the word, plus one place.
   prove every way: List<Int> {
     if sign.hides_at(way, word, place + 1) and not sign.hides_at(way, word, place) {
       word[word.size - 1] == sign.letters.bytes[place]
@@ -72,11 +66,10 @@ proof fn one_more_letter(
         and start.size + Int(sign.is_crossed[place]) <= sign.crossed_among(way).size
     }
   } by {
-    prove every i in 0..way.size - 1 { way[i] < way[way.size - 1] }
     prove way == way[..way.size - 1] + [place]
-    prove sign.hides_at(way[..way.size - 1], start_of_word, place)
   }
 
+  // And each way to read the start of the word can be finished with this letter.
   prove every way: List<Int> {
     if sign.hides_at(way, start_of_word, place)
         and word[word.size - 1] == sign.letters.bytes[place] {
