@@ -7,27 +7,32 @@
   earlier round, so that one bad trade doesn't end a player's race.
 - **Must the town be all that's left showing on the sign?** Here it must, so showing a town crosses
   out every other letter.
+- **Is it a secret that someone took no letters back?** Here it isn't. Everyone is told who passes
+  or runs out of time, but not which letters anyone takes back, or how many.
 
 ## Rules that must always hold
 
 1. The letters on my sign never change order.
 2. The list of towns that my sign can still spell is complete, and has none that it can't spell.
-3. After I show a town, I get back three letters at most.
+3. After I show a town, I get back the letters that I ask for, three at most, and only once.
 4. A driver takes me only if my town lies ahead on the car's route, so no ride sets me back.
 5. A car never takes more riders than it has seats.
 6. I'm not left by the road while a car that goes my way has an empty seat.
 7. Whoever ends nearest the coast wins.
+8. If I'm given a seat, I arrive, and I move at no other time.
+9. Nobody with a later turn costs me my ride.
+10. Nobody else is told what's on my sign, beyond the towns that I hold up.
+11. Nobody is told a car's unmentioned stops until it has left.
 
 ## Other rules
 
 - A sign has to spell at least three towns when it's written. Whoever writes none keeps a spare
   sign, which lists the first three towns down one road.
-- Players see only their own sign, and the towns that others hold up.
 - Three cars, with one or two seats each, pull up in each town that has a hitchhiker, and at least
   one takes each road out. A car has two or three stops ahead, or fewer if the coast comes first,
   so a car that's one road from the coast has no secret. It picks nobody up along the way.
-- The first turn moves on by one player each round. An earlier turn has the first right to a ride,
-  but the server picks the car, so as to seat as many as it can.
+- The first turn moves on by one player each round, passing over anyone who has left. An earlier
+  turn has the first right to a ride, but the server picks the car, so as to seat as many as it can.
 - A player may show a town that's off their way. No car takes them, but they get letters back.
 - Whoever passes their turn loses no letters and gets none back.
 - Players have 5 minutes to write, 60 seconds for a turn, and 90 seconds to take letters back.

@@ -44,17 +44,47 @@ Friends who want a race of their own each type `join NAME ROOM`, with the same r
 
 ## What's proved
 
+The proofs are about a race and its room. Reading commands, putting things into words and sending
+them to the right connection are only tested.
+
+**Signs**
+
 - Once the signs are written, no move changes a sign's letters or their order.
-- The list of towns that a sign can spell has every town that can be read from its uncrossed
-  letters, left to right, and no other. Printing that list is only tested.
-- When the cars leave, a hitchhiker moves only if a car beside them has their town among its stops
-  ahead. No car is given more riders than seats, and nobody is refused while a car beside them that
-  goes their way has an empty seat. That people move at no other time, and that everyone who is
-  given a seat arrives, is only tested.
+- A move changes only the player's own sign, and only as they asked. Showing a town crosses out
+  every other letter. Taking letters back restores just those, which are three at most.
+- Each request earns one chance to take letters back, unless the race ends, and no letter comes back
+  at any other time. A fair request, for a ride or for letters, is never refused.
+- The two lists of towns have between them every town that can be read from a sign's uncrossed
+  letters, left to right, and no other.
+- There's a hint for every town down the road that three letters or fewer would bring back. Each
+  can be followed, works, and uses as few letters as possible.
+
+Which towns are down the road is only tested. So is printing the sign, the lists and the hints,
+which are compared with brute force for random signs in every town, and through whole races.
+
+**Rides**
+
+- People move only when the cars leave, after the round's last turn. Everyone who is given a seat
+  arrives in the town that they showed, and everyone else stays put.
+- A seat is only given in a car that's beside the rider and has their town among its stops ahead.
+  No car is given more riders than seats, and nobody is refused while a car beside them that goes
+  their way has an empty seat.
+- An earlier turn has the first right to a ride: you're left behind only if every way of seating
+  you would cost someone with an earlier turn their ride. That as many ride as can is only tested.
 - Nobody ever ends up farther from the coast.
-- Taking letters back restores three at most. That it happens once per request is only tested.
 - The winners are exactly those with the fewest miles to go. Announcing them is only tested.
 
-Also only tested: that routes follow the roads, that drivers mention one true stop, that earlier
-turns are seated first and as many ride as can, turn order, time limits, hints, rooms, and players
-acting at the same time.
+**Secrets**
+
+- A person's view of a race is the same whatever is on other people's signs, and whatever stops the
+  drivers haven't mentioned. That holds for watchers too.
+- The replies to `sign`, `map`, `cars` and `who` don't depend on those secrets, and nor does whether
+  or why a move is refused.
+- Each notice of an event is worded from that event and from its reader's view alone.
+
+That the events themselves, such as whose turn comes next, give nothing away is only tested, by
+playing each step of a race again with other secrets. Nothing checks how long a reply takes. The
+random numbers aren't cryptographic, and whoever knows the seed can work out the routes.
+
+Also only tested: that routes follow the roads, that drivers mention one true stop, the order of
+turns, when a race ends, time limits, rooms, and players acting at the same time.
