@@ -254,11 +254,18 @@ pub fn Race.play(edit self, name: Str, move: Move) -> List<Event> fails Refusal 
 // Goes on without those who should have acted by now. They keep their signs as they are.
 pub fn Race.time_out(edit self) -> List<Event> {
   claim @keeps_signs(old self, none)
+  claim every name: Text {
+    @owes_letters_to(name)
+      == (@phase is not :over
+        and not (old self).has_turn(name)
+        and (old self).owes_letters_to(name))
+  }
+
   claim @has_moved_as_told(
     result,
     old self,
     old @requests,
-    (old @awaited).filter(name => not (old self).may_act(name)),
+    (old @awaited).filter(name => not (old self).has_turn(name)),
   )
 
   late = @awaited.filter(name => @may_act(name))
