@@ -130,6 +130,41 @@ test "a latecomer watches, and is in the next race" with scenarios {
   })
 }
 
+test "cars aren't said to wait for someone who has gone home" with scenarios {
+  with_server(() => {
+    write_signs(["ann", "bob"])
+    for (name, lines) in [
+      ("ann", "ready\n"),
+      ("bob", "ready\n"),
+      ("ann", "show alton\n"),
+      ("bob", "pass\n"),
+      ("ann", "pass\nquit\n"),
+    ] {
+      _ = send(name, lines)
+    }
+
+    _ = receive("bob")
+    expect send("bob", "cars\n").lines().filter(line => line.starts_with("Pulling up"))
+      == ["Pulling up in NOWHERE, for bob:", "Pulling up in ALTON, where nobody is waiting:"]
+  })
+}
+
+test "a race that everyone has left has no standings" with scenarios {
+  with_server(() => {
+    write_signs(["ann"])
+    _ = send("eve", "join eve\n")
+    _ = send("ann", "quit\n")
+    expect receive("eve") == """
+      ann has gone home.
+
+      == Finish ==
+      Every hitchhiker has gone home.
+      To race again, type: start
+
+      """
+  })
+}
+
 test "of players who all grab at one seat, the first in turn gets it" with scenarios {
   with_server(() => {
     names = ["ann", "bob", "cat"]
