@@ -125,3 +125,50 @@ test "what a player or a watcher is sent doesn't depend on a secret" (seed: u64)
     }
   }
 }
+
+// Each colon is followed by something, on its own line or indented below it.
+fn expect_no_empty_list(text: Str) {
+  lines = text.lines()
+  for index, line in lines {
+    expect not [" :", ": .", " ,"].any(hole => line.contains(hole)) and not line.ends_with(" ")
+    if line.ends_with(":") { expect lines.get(index + 1)?.starts_with(" ") == true }
+  }
+}
+
+// The heading over each town's cars names just the hitchhikers who are there.
+fn expect_true_headings(cars: Str, race: Race) {
+  for heading in cars.lines().filter_map(line => line.strip_prefix("Pulling up in ")) {
+    (town, rest) = heading.cut(',')
+    names = race.view("").positions.filter(each => each.town.name == town).map(each => each.name)
+    expect rest
+      == if names.is_empty() { " where nobody is waiting:" } else { " for {names.join(", ")}:" }
+  }
+}
+
+test "whenever people go home, all that's printed still reads whole" (seed: u64) {
+  var room = Room(seed), rng = random.stream(seed, 1)
+  for player in 0..4 { _ = room.join("p{player}") }
+  _ = room.obey("p0", :start, Clock.monotonic())
+  _ = room.join("watcher")
+
+  var steps_until_all_leave = rng.below(60)
+  while copy room.race is some(race) {
+    for reader in room.members {
+      for topic in Topic.all {
+        expect_no_empty_list(room.look(reader, topic) catch _ { "" })
+      }
+
+      expect_true_headings(room.look(reader, :cars), race)
+    }
+
+    steps_until_all_leave -= 1
+    action = if steps_until_all_leave > 0 {
+      random_action(room, race, edit rng)
+    } else {
+      Action.leave((rng.choice(race.view("").positions) else panic("a race has a hitchhiker")).name)
+    }
+
+    reader = copy room.members[rng.below(room.members.size)]
+    for text in room.sent_to(reader, action) { expect_no_empty_list(text) }
+  }
+}
