@@ -36,7 +36,7 @@ fn wording(event: Event, view: View) -> Text? {
       "{scene}\n{try sign_view(view)}\n"
         + "Take back up to {sign.max_letters_back} letters. Type: back NUMBERS, or: pass"
     }
-    :finished => "\n== Finish ==\n{standings(view)}\n{verdict(view)}\nTo race again, type: start"
+    :finished => "\n== Finish ==\n{results(view)}\nTo race again, type: start"
   }
 }
 
@@ -95,7 +95,8 @@ pub fn cars_view(view: View) -> Text {
     town = cars[0].at
     waiting =
       view.positions.filter(position => position.town == town).map(position => position.name)
-    lines.push("Pulling up in {town.name}, for {waiting.join(", ")}:")
+    whom = if waiting.is_empty() { "where nobody is waiting" } else { "for {waiting.join(", ")}" }
+    lines.push("Pulling up in {town.name}, {whom}:")
     for car in cars {
       route = car.route.map(stop => stop?.name else "?").join(" > ")
       lines.push(
@@ -139,10 +140,10 @@ pub fn standings(view: View) -> Text {
   lines.join("\n")
 }
 
-fn verdict(view: View) -> Text {
+fn results(view: View) -> Text {
   match view.leaders().map(leader => leader.name) {
     [] => "Every hitchhiker has gone home."
-    [winner] => "{winner} wins!"
-    winners => "{winners.join(" and ")} share the win!"
+    [winner] => "{standings(view)}\n{winner} wins!"
+    winners => "{standings(view)}\n{winners.join(" and ")} share the win!"
   }
 }
