@@ -165,6 +165,19 @@ test "a race that everyone has left has no standings" with scenarios {
   })
 }
 
+test "a stranger who keeps coming and going can't cost a slow reader the race" with scenarios {
+  with_server(() => {
+    write_signs(["ann"])
+    for _ in 0..3000 {
+      _ = send("stranger", "join troublemaker\nquit\n")
+      close("stranger")
+    }
+
+    expect receive("ann").last_bytes(40) == ""
+    expect send("ann", "ready\n").contains("Your turn.")
+  })
+}
+
 test "of players who all grab at one seat, the first in turn gets it" with scenarios {
   with_server(() => {
     names = ["ann", "bob", "cat"]
