@@ -20,7 +20,17 @@ pub type Room {
 
 pub fn Room.new(seed: u64) -> Room { Room { rng: random.new(seed) } }
 
+// Whether a race is on, and `name` isn't in it. Such a person can come, go and type without limit,
+// so if others were told of it, they could fill a racer's outbox and have them disconnected.
+spec fn Room.is_racing_without(self, name: Str) -> Bool {
+  @race is some(race) and race.view(name).own is none
+}
+
 pub fn Room.join(edit self, name: Str) -> List<Notice> fails Refusal {
+  claim if succeeds and old @race is not none {
+    every notice in result { notice.to == name }
+  }
+
   if @members.has(name) { fail Refusal.name_taken }
   if @members.size >= max_members { fail Refusal.room_full }
   arrival = @tell_everyone("{name} walks up.")
@@ -36,6 +46,8 @@ pub fn Room.join(edit self, name: Str) -> List<Notice> fails Refusal {
 }
 
 pub fn Room.leave(edit self, name: Str, now: MonotonicTime) -> List<Notice> {
+  claim if (old self).is_racing_without(name) { result.is_empty() }
+
   @members.retain(member => member != name)
   events = if edit @race is some(race) { race.leave(name) } else { List<Event>() }
   @tell_everyone("{name} has gone home.") + @follow(events, now)
@@ -43,6 +55,10 @@ pub fn Room.leave(edit self, name: Str, now: MonotonicTime) -> List<Notice> {
 
 pub fn Room.obey(edit self, name: Str, command: RoomCommand, now: MonotonicTime) -> List<Notice>
     fails Refusal {
+  claim if succeeds and (old self).is_racing_without(name) {
+    every notice in result { notice.to == name }
+  }
+
   // Only whoever looks is told what they see.
   claim if command is :look(topic) and succeeds {
     result is [notice] and notice.to == name and notice.text == (old self).look(name, topic)
