@@ -23,6 +23,7 @@
 9. Nobody with a later turn costs me my ride.
 10. Nobody else is told what's on my sign, beyond the towns that I hold up.
 11. Nobody is told a car's unmentioned stops until it has left.
+12. Nobody outside my race can have anything sent to me while it's on.
 
 ## Other rules
 
@@ -39,7 +40,7 @@
   Whoever is late passes, and keeps their sign as it is.
 - Players who are equally near the coast share the win.
 - Anyone may join any room that has fewer than six people, and anyone in it may start a race.
-  Whoever joins during a race watches it.
+  Whoever joins during a race watches it. Watchers come and go unannounced, but `who` lists them.
 - Leaving or losing the connection gives up the race, and any ride just asked for. Nothing is
   saved, so a restart ends every race.
 - A connection is closed after a line of over 256 bytes, 64 KiB of notices that it hasn't read, or

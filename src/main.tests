@@ -119,6 +119,7 @@ test "a latecomer watches, and is in the next race" with scenarios {
     write_signs(["ann"])
     expect send("bob", "start\n").contains("Sorry, you haven't joined yet.")
     expect send("bob", "join bob\n").contains("A race is on.")
+    expect send("ann", "who\n").starts_with("By the road: ann, bob.\n")
     expect send("bob", "start\nready\n")
       == "Sorry, a race is already on.\nSorry, you aren't in a race right now.\n"
     _ = send("ann", "ready\nshow more\nquit\n")

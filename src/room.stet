@@ -33,14 +33,13 @@ pub fn Room.join(edit self, name: Str) -> List<Notice> fails Refusal {
 
   if @members.has(name) { fail Refusal.name_taken }
   if @members.size >= max_members { fail Refusal.room_full }
-  arrival = @tell_everyone("{name} walks up.")
-  @members.push(name)
-  advice = if @race is none {
-    "Once everyone is here, type: start"
+  (arrival, advice) = if @race is none {
+    (@tell_everyone("{name} walks up."), "Once everyone is here, type: start")
   } else {
-    "A race is on. You can watch it, and be in the next."
+    (List<Notice>(), "A race is on. You can watch it, and be in the next.")
   }
 
+  @members.push(name)
   welcome = "Welcome, {name}. {@roll_call()}\n{advice}"
   arrival + [Notice { to: name, text: welcome }]
 }
@@ -49,8 +48,11 @@ pub fn Room.leave(edit self, name: Str, now: MonotonicTime) -> List<Notice> {
   claim if (old self).is_racing_without(name) { result.is_empty() }
 
   @members.retain(member => member != name)
-  events = if edit @race is some(race) { race.leave(name) } else { List<Event>() }
-  @tell_everyone("{name} has gone home.") + @follow(events, now)
+  departure = @tell_everyone("{name} has gone home.")
+  edit race = @race else return departure
+  if race.view(name).own is none { return [] }  // They were only watching.
+  events = race.leave(name)
+  departure + @follow(events, now)
 }
 
 pub fn Room.obey(edit self, name: Str, command: RoomCommand, now: MonotonicTime) -> List<Notice>
@@ -125,7 +127,7 @@ fn Room.follow(edit self, events: [Event], now: MonotonicTime) -> List<Notice> {
     }
   }
 
-  race = @race else return []
+  race = @race else panic("only a race has events")
   var notices = List<Notice>()
   for member in @members {
     view = race.view(member)
