@@ -158,3 +158,40 @@ test "those races get as far as the coast" {
     .filled_by(20, seed => check_signs_in_a_race(u64(seed)))
     .any(town => town.is_on_coast())
 }
+
+// Checks the report of a round against the cars, and against where each rider is afterward.
+fn expect_true_report(report: Str, cars: [Car], requests: [Request], after: View) {
+  lines = report.trim().lines()
+  expect lines.size == 1 + cars.size + requests.size
+  for index, car in cars {
+    route = (lines[1 + index].trim().strip_prefix(car.description) else panic("wrong car")).trim()
+    expect route.split_text(" > ").map(stop => copy stop)
+      == [car.at.name] + car.ahead.map(stop => stop.name)
+  }
+
+  for index, Request { rider, from, to } in requests {
+    line = lines[1 + cars.size + index]
+    suitable = cars.filter(car => car.at == from and car.ahead.has(to))
+    if from != to and after.positions.any(each => each.name == rider and each.town == to) {
+      expect suitable.any(car => line == "{rider} rides the {car.description} to {to.name}.")
+    } else if suitable.is_empty() {
+      expect line == "{rider} is left behind: no car here goes to {to.name}."
+    } else {
+      expect line == "{rider} is left behind: every car to {to.name} is full."
+    }
+  }
+}
+
+test "each round's report has the true routes, and what became of each rider" (seed: u64) {
+  var race = Race(List.filled_by(6, i => "p{i}"), seed), rng = random.stream(seed, 1)
+  while race.phase is not :over {
+    actor = copy race.awaited[0]
+    move = bot.next_move(race.view(actor), edit rng)
+    events = race.play(actor, move) catch :too_few_towns { continue }
+    for event in events {
+      :cars_left(cars, requests, _) = event else continue
+      view = race.view("watcher")
+      expect_true_report(describe(event, view) else panic("everyone is told"), cars, requests, view)
+    }
+  }
+}
