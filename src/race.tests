@@ -114,6 +114,20 @@ test "the race ends after eight rounds, and a tie is shared" {
   expect race.phase is :over and race.winners() == ["ann", "bob", "cat"]
 }
 
+test "a race ends just when someone reaches the coast, or the eighth round's cars leave" (
+  seed: u64,
+) {
+  var race = Race(["ann", "bob", "cat"], seed), rng = random.stream(seed, 1), rounds_played = 0
+  while race.phase is not :over {
+    actor = copy race.awaited[0]
+    move = bot.next_move(race.view(actor), edit rng)
+    events = race.play(actor, move) catch :too_few_towns { continue }
+    rounds_played += events.count(event => event is :cars_left(_, _, _))
+    has_arrival = race.hitchhikers.any((_, each) => race.map.next_towns(each.town).is_empty())
+    expect (race.phase is :over) == (has_arrival or rounds_played == 8)
+  }
+}
+
 fn random_move(race: Race, hitchhiker: Hitchhiker, edit rng: Rng) -> Move {
   Hitchhiker { town, sign } = hitchhiker
   match race.phase {
