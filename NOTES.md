@@ -44,4 +44,5 @@
 - Leaving or losing the connection gives up the race, and any ride just asked for. Nothing is
   saved, so a restart ends every race.
 - A connection is closed after a line of over 256 bytes, 64 KiB of notices that it hasn't read, or
-  two hours of silence. Before `join`, it's closed after 5 minutes, or a line that's no command.
+  two hours of silence. Before `join`, it's closed after 5 minutes of silence, or a line that's no
+  command.

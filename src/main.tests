@@ -209,6 +209,31 @@ test "a silent player can't hold up the race" with scenarios {
   })
 }
 
+test "players have 90 seconds to take letters back" with scenarios {
+  with_server(() => {
+    write_signs(["ann"])
+    _ = send("ann", "ready\nshow alton\n")
+    wait(88s)
+    expect receive("ann") == ""
+    wait(2s)
+    expect receive("ann").starts_with("ann ran out of time.\n\n== Round 2 of 8 ==")
+  })
+}
+
+test "a stranger may be silent for five minutes, and a player for two hours" with scenarios {
+  (line, limit) = each(("help\n", 5m), ("join ann\n", 2h))
+  with_server(() => {
+    for _ in 0..2 {  // The second line starts the count again.
+      expect not write_bytes("ann", line, 1s).is_closed()
+      wait(limit - 5s)
+      expect receive("ann") == ""
+    }
+
+    wait(5s)
+    expect receive("ann") == "Sorry, you were silent for too long.\n"
+  })
+}
+
 test "a player can look around at any time, and nobody else is told" with scenarios {
   with_server(() => {
     expect send("ann", "help\n").ends_with("  help, quit\n")
