@@ -59,8 +59,9 @@ them to the right connection are only tested.
 - There's a hint for every town down the road that three letters or fewer would bring back. Each
   can be followed, works, and uses as few letters as possible.
 
-Which towns are down the road is only tested. So is printing the sign, the lists and the hints,
-which are compared with brute force for random signs in every town, and through whole races.
+Which towns are down the road is only tested, as is that `show TOWN` keeps the leftmost letters that
+spell it. So is printing the sign, the lists and the hints, which are compared with brute force for
+random signs in every town, and through whole races.
 
 **Rides**
 
@@ -74,6 +75,11 @@ which are compared with brute force for random signs in every town, and through 
 - Nobody ever ends up farther from the coast.
 - The winners are exactly those with the fewest miles to go. Announcing them is only tested.
 
+**Watchers**
+
+- While a race is on, nothing that a watcher does, whether joining, leaving or typing, causes a
+  message to anyone else.
+
 **Secrets**
 
 - A person's view of a race is the same whatever is on other people's signs, and whatever stops the
@@ -86,5 +92,7 @@ That the events themselves, such as whose turn comes next, give nothing away is 
 playing each step of a race again with other secrets. Nothing checks how long a reply takes. The
 random numbers aren't cryptographic, and whoever knows the seed can work out the routes.
 
-Also only tested: that routes follow the roads, that drivers mention one true stop, the order of
-turns, when a race ends, time limits, rooms, and players acting at the same time.
+The proofs would allow a race that stalls, so it's only tested that the cars do leave and the race
+moves on. Also only tested: that routes follow the roads, that drivers state their true seats and
+one true stop, the order of turns, when a race ends, time limits, the other rules of rooms, and
+players acting at the same time.
