@@ -1,28 +1,5 @@
 # Notes
 
-## Open questions
-
-- **Which letters come back?** The spec says "only a few". Here the player picks up to three after
-  each request, whether or not a car took them. Any crossed-out letter will do, even one from an
-  earlier round, so that one bad trade doesn't end a player's race.
-- **Must the town be all that's left showing on the sign?** Here it must, so showing a town crosses
-  out every other letter.
-- **Is it a secret that someone took no letters back?** Here it isn't. Everyone is told who passes
-  or runs out of time, but not which letters anyone takes back, or how many. After a pass, the
-  others know that the sign shows just the town that was held up.
-- **Should `pass` mean two things?** Here it does. Someone who declines their letters just after the
-  time runs out gives up their next turn instead, if it's the first. A word such as `keep` for
-  declining letters would prevent that.
-- **Who should ask first in round 1?** Here it's whoever joined the room first, in every race. In
-  6,000 races among six equal bots, the first to join won or shared 24%, and the last 20%. It could
-  be drawn at random, or move on with each race.
-- **Should a room be private?** Here anyone who knows its name can fill it or start its race.
-  Between races they can also come and go so often that a slow reader is disconnected. A password
-  would prevent that.
-- **Must the routes be safe from a determined cheat?** Here they come from a 64-bit seed and a
-  generator that isn't cryptographic. With `--seed`, anyone who guesses it can read them off their
-  own copy of the server. The alternative is the system's random numbers when there's no `--seed`.
-
 ## Rules that must always hold
 
 1. The letters on my sign never change order.
@@ -45,16 +22,24 @@
 - Three cars, with one or two seats each, pull up in each town that has a hitchhiker, and at least
   one takes each road out. A car has two or three stops ahead, or fewer if the coast comes first,
   so a car that's one road from the coast has no secret. It picks nobody up along the way.
-- Round 1's turns are in order of joining. The first turn then moves on by one player each round,
-  passing over anyone who has left. An earlier turn has the first right to a ride, but the server
-  picks the car, so as to seat as many as it can.
+- In a room's first race, the first to have joined is first in line. In each later race, it's the
+  next to have joined after whoever was first in line when the last race began, even if that person
+  has left. After the last to have joined, it goes around to the first. Someone who leaves and joins
+  again counts as newly joined, and a room that has emptied starts afresh.
+- The other turns follow in order of joining, going around. The first turn moves on by one player
+  each round, passing over anyone who has left. An earlier turn has the first right to a ride, but
+  the server picks the car, so as to seat as many as it can.
+- Showing a town crosses out every other letter. Ride or not, the player then picks up to three
+  letters from any that are crossed out, even in an earlier round.
 - A player may show a town that's off their way. No car takes them, but they get letters back.
-- Whoever passes their turn loses no letters and gets none back.
+- Whoever passes their turn loses no letters and gets none back. Everyone is told that they passed.
 - Players have 5 minutes to write, 60 seconds for a turn, and 90 seconds to take letters back.
   Whoever is late passes, and keeps their sign as it is.
 - Players who are equally near the coast share the win.
-- Anyone may join any room that has fewer than six people, and anyone in it may start a race.
-  Whoever joins during a race watches it. Watchers come and go unannounced, but `who` lists them.
+- Rooms have no passwords. Anyone may join one that has fewer than six people, and anyone in it may
+  start a race. Whoever joins during a race watches it. Watchers come and go unannounced, but `who`
+  lists them.
+- Maps and routes come from the server's seed. README.md says what that means for their secrecy.
 - Leaving or losing the connection gives up the race, and any ride just asked for. Nothing is
   saved, so a restart ends every race.
 - A connection is closed after a line of over 256 bytes, 64 KiB of notices that it hasn't read, or
