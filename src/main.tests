@@ -220,6 +220,33 @@ test "players have 90 seconds to take letters back" with scenarios {
   })
 }
 
+// ann rides to ALTON, and bob is left behind. Both may take letters back, and have read everything.
+fn both_show_alton() {
+  write_signs(["ann", "bob"])
+  for line in ["ready\n", "show alton\n"] {
+    for name in ["ann", "bob"] { _ = send(name, line) }
+  }
+
+  _ = receive("ann")
+}
+
+test "declining letters too late, as the prompt says to, doesn't cost a turn" with scenarios {
+  with_server(() => {
+    both_show_alton()
+    prompt = send("bob", "ready\n")
+    decline = prompt.trim().trim_suffix(".").words().last() else panic("there's no prompt")
+    _ = send("ann", "back 2\n")
+    wait(91s)
+    for name in ["ann", "bob"] {
+      expect receive(name).starts_with("bob ran out of time.\n\n== Round 2 of 8 ==")
+    }
+
+    expect send("bob", "{decline}\n").first_bytes(36) == "Sorry, it's time to ask for a ride. "
+    expect send("bob", "show ton\n").starts_with("bob holds up TON.\n")
+    expect receive("ann").starts_with("bob holds up TON.\n")
+  })
+}
+
 test "a stranger may be silent for five minutes, and a player for two hours" with scenarios {
   (line, limit) = each(("help\n", 5m), ("join ann\n", 2h))
   with_server(() => {
