@@ -8,6 +8,8 @@ import ./view { Position, View }
 
 // What someone is told of an event, given their view of the race as the event left it.
 pub fn describe(event: Event, view: View) -> Text? {
+  claim if event is :sign_changed(name) and name != view.reader { result is none }
+
   text = try wording(event, view)
   if event.time_allowed() is some(time) { "{text}  ({time.seconds()} seconds)" } else { text }
 }

@@ -196,6 +196,12 @@ fn judge(move: Move, view: View) -> (Event, Sign) fails Refusal {
 pub fn Race.play(edit self, name: Str, move: Move) -> List<Event> fails Refusal {
   claim if fails { identical(self, old self) } else { (old self).has_turn(name) }
 
+  // A move that comes too late for its phase is refused, and can't be taken for something else.
+  claim if succeeds { old @phase == phase_for(move) }
+
+  // Whatever a player does about their letters, it makes the same event, which only they hear of.
+  claim if succeeds and old @phase is :taking_back { result.first() == :sign_changed(name) }
+
   // A move changes only the player's own sign, and only as they asked.
   claim @keeps_signs(old self, name)
   claim if succeeds {

@@ -10,6 +10,15 @@ spec fn Race.has_turn(self, name: Str) -> Bool {
   }
 }
 
+// The one phase in which a move means anything.
+spec fn phase_for(move: Move) -> Phase {
+  match move {
+    :write(_) | :ready => :writing
+    :show(_) | :show_places(_) | :pass => :asking
+    :take_back(_) => :taking_back
+  }
+}
+
 // Whether `name` has asked for a ride, and has yet to take letters back for it.
 spec fn Race.owes_letters_to(self, name: Str) -> Bool {
   (any request in @requests { request.rider == name })
