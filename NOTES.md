@@ -14,6 +14,8 @@
 10. Nobody else is told what's on my sign, beyond the towns that I hold up.
 11. Nobody is told a car's unmentioned stops until it has left.
 12. Nobody outside my race can have anything sent to me while it's on.
+13. Declining my letters never costs me a turn, however late I do it.
+14. Unless I run out of time, nobody else is told whether I took letters back.
 
 ## Other rules
 
@@ -30,11 +32,12 @@
   each round, passing over anyone who has left. An earlier turn has the first right to a ride, but
   the server picks the car, so as to seat as many as it can.
 - Showing a town crosses out every other letter. Ride or not, the player then picks up to three
-  letters from any that are crossed out, even in an earlier round.
+  letters from any that are crossed out, even in an earlier round. `keep` is `back` with no letters.
 - A player may show a town that's off their way. No car takes them, but they get letters back.
 - Whoever passes their turn loses no letters and gets none back. Everyone is told that they passed.
+  `pass` is refused at any other time.
 - Players have 5 minutes to write, 60 seconds for a turn, and 90 seconds to take letters back.
-  Whoever is late passes, and keeps their sign as it is.
+  Whoever is late loses that chance and keeps their sign as it is, and everyone is told.
 - Players who are equally near the coast share the win.
 - Rooms have no passwords. Anyone may join one that has fewer than six people, and anyone in it may
   start a race. Whoever joins during a race watches it. Watchers come and go unannounced, but `who`

@@ -33,7 +33,7 @@ pub fn next_move(view: View, edit rng: Rng) -> Move {
       :show((rng.choice(sign.spelled_towns(wanted)) else return :pass).name)
     }
     :taking_back => {
-      if rng.chance(0.1) { return :pass }
+      if rng.chance(0.1) { return :take_back([]) }
       useful =
         ahead.filter_map(town => sign.missing_places(town.name)).filter(back => back.size <= 3)
       :take_back(rng.choice(useful.first_items(3)) else rng.sample(crossed_places(sign), 3))

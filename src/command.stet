@@ -25,7 +25,8 @@ pub const help_text = """
     show TOWN         ask for a ride, with the leftmost letters that spell it
     show NUMBERS      the same with letters that you pick, as in: show 2 5 6
     back NUMBERS      take letters back, as in: back 1 7
-    pass              ask for no ride, or take no letters back
+    keep              take no letters back
+    pass              give up your turn, which earns no letters back
     sign              your sign, and every town that it can still spell
     map               the roads, and each town's miles to the coast
     cars              the cars that are waiting
@@ -55,6 +56,7 @@ fn parse_move(words: [Str]) -> Move fails Refusal {
     ["show", town] => :show(town.upper_ascii())
     ["show", _, ..] => :show_places(parse_places(words[1..]))
     ["back", _, ..] => :take_back(parse_places(words[1..]))
+    ["keep"] => :take_back([])
     ["pass"] => :pass
     else => fail Refusal.unknown_command
   }
@@ -78,7 +80,8 @@ fn parse_name(word: Str) -> Text fails Refusal {
 expect parse(" JOIN  Ann ") == :join("ann", "layby")
 expect parse("join ann Diner2") == :join("ann", "diner2")
 expect parse(each("join", "join a b c", "join a:", "join abcdefghijklm", "join é")) fails :bad_name
-expect parse(each("thumb", "back", "show", "pass 1")) fails :unknown_command
+expect parse(each("thumb", "back", "show", "pass 1", "keep 1")) fails :unknown_command
 expect parse("write Sal ore") == :in_room(:play(:write("SALORE")))
 expect parse("show 1 3 14") == :in_room(:play(:show_places([0, 2, 13])))
+expect parse("Keep") == :in_room(:play(:take_back([])))
 expect parse("back 1 " + each("0", "15", "e", "-9223372036854775808")) fails :bad_numbers

@@ -107,7 +107,7 @@ test "a round, as the players see it" with scenarios {
       With a few letters back, it would also spell:
         TORNE    back 9 12
         MALTON   back 2
-      Take back up to 3 letters.
+      Take back up to 3 letters. Type: back NUMBERS, or: keep  (90 seconds)
       """)
     expect send("ann", "back 2 9 12\n").contains("Spells, down the road: TORNE MALTON\n")
     expect receive("cat") == ""
@@ -139,7 +139,7 @@ test "cars aren't said to wait for someone who has gone home" with scenarios {
       ("bob", "ready\n"),
       ("ann", "show alton\n"),
       ("bob", "pass\n"),
-      ("ann", "pass\nquit\n"),
+      ("ann", "keep\nquit\n"),
     ] {
       _ = send(name, lines)
     }
@@ -230,18 +230,69 @@ fn both_show_alton() {
   _ = receive("ann")
 }
 
-test "declining letters too late, as the prompt says to, doesn't cost a turn" with scenarios {
+test "keep takes no letters back, and uses up the chance" with scenarios {
   with_server(() => {
     both_show_alton()
-    prompt = send("bob", "ready\n")
-    decline = prompt.trim().trim_suffix(".").words().last() else panic("there's no prompt")
+    expect send("ann", "keep\n") == """
+      You're in ALTON, and your sign is:
+       (s) (m)  A   L  (r)  T   O  (e) (r)  N  (s) (e) (a)
+        1   2   3   4   5   6   7   8   9  10  11  12  13
+      Spells, down the road: nothing
+      Spells, off your way: TON ALTON
+
+      """
+    expect receive("bob") == ""
+    expect send("ann", "back 2\n") == "Sorry, it isn't your turn.\n"
+  })
+}
+
+test "pass is refused while letters are being taken back" with scenarios {
+  with_server(() => {
+    both_show_alton()
+    expect send("bob", "pass\n")
+      == "Sorry, it's time to take letters back. Type: back NUMBERS, or: keep.\n"
+    expect receive("ann") == ""
+    expect send("bob", "back 2\n").contains("Spells, down the road: TON ALTON MALTON\n")
+  })
+}
+
+test "help lists keep, and says what a pass costs" with scenarios {
+  with_server(() => {
+    help = send("ann", "help\n")
+    expect help.contains("\n  keep              take no letters back\n")
+    expect help.contains("\n  pass              give up your turn, which earns no letters back\n")
+  })
+}
+
+// Returns what ann is sent when bob is the last to see to his letters, by typing `line`.
+fn heard_of_last(line: Str) -> Text {
+  var heard = ""
+  with_server(() => {
+    both_show_alton()
+    _ = send("ann", "back 2\n")
+    _ = send("bob", line)
+    heard = receive("ann")
+  })
+
+  heard
+}
+
+test "the next round begins the same way after keep as after back" with scenarios {
+  heard = heard_of_last("keep\n")
+  expect heard.ends_with("It's bob's turn.  (60 seconds)\n") and heard == heard_of_last("back 2\n")
+}
+
+test "declining letters too late doesn't cost a turn" with scenarios {
+  with_server(() => {
+    both_show_alton()
     _ = send("ann", "back 2\n")
     wait(91s)
     for name in ["ann", "bob"] {
       expect receive(name).starts_with("bob ran out of time.\n\n== Round 2 of 8 ==")
     }
 
-    expect send("bob", "{decline}\n").first_bytes(36) == "Sorry, it's time to ask for a ride. "
+    expect send("bob", "keep\n")
+      == "Sorry, it's time to ask for a ride. Type: show TOWN, or: pass.\n"
     expect send("bob", "show ton\n").starts_with("bob holds up TON.\n")
     expect receive("ann").starts_with("bob holds up TON.\n")
   })
@@ -291,7 +342,7 @@ fn overheard(writing: Str, asking: Str, taking_back: Str) -> Text {
       ("ann", asking),
       ("bob", "show mar\n"),
       ("ann", taking_back),
-      ("bob", "pass\n"),
+      ("bob", "keep\n"),
     ] {
       reply = send(name, lines)
       if name == "bob" { heard.add(reply) }
@@ -310,4 +361,5 @@ test "nobody can tell what another player wrote, tried or took back" with scenar
     "show store\nshow 4 6 7 8 9\n",
     "back 4\nback 1\n",
   )
+  expect heard == overheard("ready\n", "show alton\n", "pass\nkeep\n")
 }

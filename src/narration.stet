@@ -36,7 +36,7 @@ fn wording(event: Event, view: View) -> Text? {
       scene = "{map_view(view)}\n{standings(view)}"
       if not view.may_act { return "{scene}\nThe others are taking letters back." }
       "{scene}\n{try sign_view(view)}\n"
-        + "Take back up to {sign.max_letters_back} letters. Type: back NUMBERS, or: pass"
+        + "Take back up to {sign.max_letters_back} letters. Type: back NUMBERS, or: keep"
     }
     :finished => "\n== Finish ==\n{results(view)}\nTo race again, type: start"
   }

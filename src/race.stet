@@ -185,7 +185,6 @@ fn judge(move: Move, view: View) -> (Event, Sign) fails Refusal {
       hitchhiker.sign.take_back(places)
       :sign_changed(name)
     }
-    (:taking_back, :pass) => :passed(name)
     (:taking_back, _) => fail Refusal.letters_back_expected
     (:over, _) => fail Refusal.not_racing
   }

@@ -75,7 +75,9 @@ test "a round: the first to ask gets the seat, and asking costs letters either w
   expect race.play("bob", :show("ALE")) fails :letters_back_expected
   _ = race.play("bob", :take_back([0, 1, 5]))
   expect race.play("bob", :take_back([3])) fails :not_your_turn
-  expect race.play("ann", :pass) == [:passed("ann"), :cars_pulled_up, :turn_came("bob")]
+  expect race.play("ann", :pass) fails :letters_back_expected
+  expect race.play("ann", :take_back([]))
+    == [:sign_changed("ann"), :cars_pulled_up, :turn_came("bob")]
   expect race.face("bob") == "SMA-LT---E---" and race.face("cat") == "SMARLTORNESEA"
   expect race.awaited == ["bob", "cat", "ann"]
 }

@@ -42,7 +42,7 @@ pub fn Refusal.explanation(self) -> Text {
     :not_your_turn => "it isn't your turn"
     :sign_expected => "it's time to write your sign. Type: write LETTERS, then: ready"
     :request_expected => "it's time to ask for a ride. Type: show TOWN, or: pass"
-    :letters_back_expected => "it's time to take letters back. Type: back NUMBERS, or: pass"
+    :letters_back_expected => "it's time to take letters back. Type: back NUMBERS, or: keep"
     :bad_letters => "a sign holds up to {sign.max_letters} letters, A to Z"
     :too_few_towns => "a sign has to spell at least {race.min_towns} towns"
     :no_such_town => "there's no such town on the map"

@@ -46,8 +46,8 @@ fn play(port: net.Port, player: Int) -> List<Text> {
       ["Type:", "write", ..] => connection.send("write {letters}\nready\n")
       ["Spells,", "down", _, _, "nothing"] => choices = []
       ["Spells,", "down", _, _, town, ..] => choices = ["show {town}"]
-      ["Your", "turn.", ..] => connection.send(first_or_pass(choices, "show"))
-      ["Take", "back", ..] => connection.send(first_or_pass(choices, "back"))
+      ["Your", "turn.", ..] => connection.send(first_or(choices, "show", "pass"))
+      ["Take", "back", ..] => connection.send(first_or(choices, "back", "keep"))
       [_, "back", ..] => choices.push(line.words().list()[1..].join(" "))
       ["==", "Finish", "=="] => break
       else => {}
@@ -57,10 +57,10 @@ fn play(port: net.Port, player: Int) -> List<Text> {
   List.filled_by(room_size + 2, _ => connection.read_line(256).utf8_lossy())
 }
 
-fn first_or_pass(choices: [Text], verb: Str) -> Text {
+fn first_or(choices: [Text], verb: Str, otherwise: Str) -> Text {
   if choices.first_where(choice => choice.starts_with(verb)) is some(choice) {
     "{choice}\n"
   } else {
-    "pass\n"
+    "{otherwise}\n"
   }
 }
