@@ -166,16 +166,36 @@ test "a race that everyone has left has no standings" with scenarios {
   })
 }
 
+// Each visit is worth 51 bytes of notices.
+fn come_and_go(visits: Int) {
+  for _ in 0..visits {
+    _ = send("stranger", "join troublemaker\nquit\n")
+    close("stranger")
+  }
+}
+
 test "a stranger who keeps coming and going can't cost a slow reader the race" with scenarios {
   with_server(() => {
     write_signs(["ann"])
-    for _ in 0..3000 {
-      _ = send("stranger", "join troublemaker\nquit\n")
-      close("stranger")
-    }
-
+    come_and_go(3000)
     expect receive("ann").last_bytes(40) == ""
     expect send("ann", "ready\n").contains("Your turn.")
+  })
+}
+
+test "a stranger who keeps coming and going can't throw anyone out between races" with scenarios {
+  pause = each(30s, 110m)
+  with_server(() => {
+    _ = send("ann", "join ann\n")
+    come_and_go(4000)
+    wait(pause)
+    _ = send("bob", "join bob\nstart\n")
+
+    backlog = receive("ann")
+    expect backlog.lines().last() == "Type: write LETTERS, then: ready  (300 seconds)"
+    expect backlog.contains("\n== Write your signs ==\n") and backlog.contains("[NOWHERE 124]")
+    expect send("ann", "ready\n") == "ann is ready.\n"
+    expect send("ann", "who\n").starts_with("By the road: ann, bob.\n")
   })
 }
 
