@@ -21,6 +21,11 @@ pub fn Player.notify(self) -> tasks.Notify { output_added.derive_from_text("{@ro
 // If `is_last` is set, the connection ends once the text is sent.
 pub data Outbox { text: Text = "", is_last: Bool = false }
 
+// How many more bytes may be added before the player is disconnected.
+spec fn Outbox.leeway(self) -> Int {
+  if @is_last { -1 } else { max_outbox_size - @text.size }
+}
+
 pub type Hub {
   rng: Rng,
   rooms: Table<Text, Room> = Table(),
@@ -36,7 +41,16 @@ pub fn new(seed: u64) -> SharedState<Hub> {
   shared_state.new(Hub { rng: random.new(seed) }, Hub.visit_tables)
 }
 
+// Whether nobody but `exception` is any nearer to being disconnected than `before`.
+spec fn Hub.keeps_leeway(self, before: Hub, exception: Player) -> Bool {
+  every player: Player {
+    player == exception or @outboxes.get(player)?.leeway() == before.outboxes.get(player)?.leeway()
+  }
+}
+
 pub fn Hub.join(edit self, edit tx: Tx, player: Player) fails Refusal {
+  claim @keeps_leeway(old self, player)
+
   if not @rooms.has(player.room) { @rooms.put(player.room, Room(@rng.next())) }
   notices = @rooms.at_to_edit(player.room).join(player.name)
   @outboxes.put(player, Outbox {})
@@ -44,6 +58,9 @@ pub fn Hub.join(edit self, edit tx: Tx, player: Player) fails Refusal {
 }
 
 pub fn Hub.leave(edit self, edit tx: Tx, player: Player) {
+  // A racer's leaving is part of the race, and they can only do it once.
+  claim (old @rooms).at(player.room).has_racer(player.name) or @keeps_leeway(old self, player)
+
   @outboxes.remove(player)
   notices = @rooms.at_to_edit(player.room).leave(player.name, Clock.monotonic())
   @deliver(edit tx, player.room, notices)

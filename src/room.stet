@@ -26,6 +26,10 @@ spec fn Room.is_racing_without(self, name: Str) -> Bool {
   @race is some(race) and race.view(name).own is none
 }
 
+pub spec fn Room.has_racer(self, name: Str) -> Bool {
+  @race is some(race) and race.view(name).own is not none
+}
+
 pub fn Room.join(edit self, name: Str) -> List<Notice> fails Refusal {
   claim if succeeds and old @race is not none {
     every notice in result { notice.to == name }
