@@ -16,6 +16,7 @@
 12. Nobody outside my race can have anything sent to me while it's on.
 13. Declining my letters never costs me a turn, however late I do it.
 14. Unless I run out of time, nobody else is told whether I took letters back.
+15. Nobody can have me disconnected by coming and going.
 
 ## Other rules
 
@@ -45,6 +46,8 @@
 - Maps and routes come from the server's seed. README.md says what that means for their secrecy.
 - Leaving or losing the connection gives up the race, and any ride just asked for. Nothing is
   saved, so a restart ends every race.
-- A connection is closed after a line of over 256 bytes, 64 KiB of notices that it hasn't read, or
-  two hours of silence. Before `join`, it's closed after 5 minutes of silence, or a line that's no
-  command.
+- Between races, everyone is told who comes and goes, unless 64 KiB of that news is already waiting
+  for them. They then miss some, though `who` is still right. No other notice is ever skipped.
+- A connection is closed after a line of over 256 bytes, 64 KiB of other notices that it hasn't
+  read, two hours of silence, or two hours in which it accepts nothing that it's sent. Before
+  `join`, it's closed after 5 minutes of silence, or a line that's no command.

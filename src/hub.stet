@@ -7,7 +7,10 @@ import ./command { RoomCommand }
 import ./refusal { Refusal }
 import ./room { Notice, Room }
 
-pub const max_outbox_size = 64 << 10  // A player who falls further behind is disconnected.
+// Chatter is counted apart from all other notices, so that it never takes up their room.
+pub const max_outbox_size = 64 << 10   // A player who falls further behind is disconnected.
+pub const max_chatter_size = 64 << 10  // A player who falls further behind misses some.
+const too_slow = "Sorry, you fell too far behind.\n"
 const output_added = tasks.Notify.new()
 
 pub shared port Shared = SharedState<Hub>
@@ -19,11 +22,35 @@ pub data Player { room: Text, name: Text }
 pub fn Player.notify(self) -> tasks.Notify { output_added.derive_from_text("{@room} {@name}") }
 
 // If `is_last` is set, the connection ends once the text is sent.
-pub data Outbox { text: Text = "", is_last: Bool = false }
+pub type Outbox {
+  pub readonly text: Text = "",
+  pub readonly is_last: Bool = false,
+  chatter_size: Size = 0,  // how much of the text is chatter
+}
+  claim @chatter_size <= max_chatter_size
+  claim @text.size - @chatter_size <= max_outbox_size + 1 + if @is_last { too_slow.size } else { 0 }
 
 // How many more bytes may be added before the player is disconnected.
 spec fn Outbox.leeway(self) -> Int {
-  if @is_last { -1 } else { max_outbox_size - @text.size }
+  if @is_last { -1 } else { max_outbox_size - (@text.size - @chatter_size) }
+}
+
+fn Outbox.skips(self, notice: Notice) -> Bool {
+  @is_last or (notice.is_chatter and @chatter_size + notice.text.size + 1 > max_chatter_size)
+}
+
+fn Outbox.add(edit self, notice: Notice) {
+  proved require not @skips(notice)
+
+  if notice.is_chatter {
+    @chatter_size += notice.text.size + 1
+  } else if @text.size - @chatter_size + notice.text.size > max_outbox_size {
+    @is_last = true
+    return @text.add(too_slow)
+  }
+
+  @text.add(notice.text)
+  @text.add("\n")
 }
 
 pub type Hub {
@@ -103,11 +130,8 @@ pub fn Hub.take_outbox(edit self, player: Player) -> Outbox {
 fn Hub.deliver(edit self, edit tx: Tx, room_name: Str, notices: [Notice]) {
   for notice in notices {
     player = Player { room: room_name, name: notice.to }
-    edit outbox = @outboxes.at_to_edit(player)
-    if outbox.is_last { continue }
-    outbox.is_last = outbox.text.size + notice.text.size > max_outbox_size
-    outbox.text.add(if outbox.is_last { "Sorry, you fell too far behind." } else { notice.text })
-    outbox.text.add("\n")
+    if @outboxes.at(player).skips(notice) { continue }  // Editing a full outbox would copy it.
+    @outboxes.at_to_edit(player).add(notice)
     tx.wake_all(player.notify())
   }
 }

@@ -199,6 +199,38 @@ test "a stranger who keeps coming and going can't throw anyone out between races
   })
 }
 
+test "someone who keeps up is told of every visit, however many come at once" with scenarios {
+  with_server(() => {
+    _ = send("ann", "join ann\n")
+    for _ in 0..3 {
+      _ = tasks.map_index(5, i => {
+        for _ in 0..200 {
+          _ = send("p{i}", "join troublemake{i}\nquit\n")
+          close("p{i}")
+        }
+      })
+
+      news = receive("ann")
+      expect news.count(" walks up.\n") == 1000 and news.count(" has gone home.\n") == 1000
+    }
+  })
+}
+
+test "a full socket doesn't keep a silent player's place for good, or delay a shutdown"
+    with scenarios {
+  with_server(() => {
+    _ = send("ann", "join ann\n")
+    come_and_go(2000)
+    wait(121m)
+    expect send("cat", "join cat\n").contains("By the road: cat.\n")
+
+    come_and_go(2000)
+    since = checkpoint()
+    send_sigterm()
+    expect since.exit_codes() == [0] and checkpoint().at - since.at <= 4000
+  })
+}
+
 test "of players who all grab at one seat, the first in turn gets it" with scenarios {
   with_server(() => {
     names = ["ann", "bob", "cat"]

@@ -7,8 +7,9 @@ import ./refusal { Refusal }
 
 pub const max_members = 6
 
-// Lines for one member of the room, without the last line's ending.
-pub data Notice { to: Text, text: Text }
+// Lines for one member of the room, without the last line's ending. Chatter is news of who comes
+// and goes between races. A stranger can cause any amount of it, so a slow reader may miss some.
+pub data Notice { to: Text, text: Text, is_chatter: Bool = false }
 
 pub type Room {
   rng: Rng,
@@ -50,6 +51,7 @@ pub fn Room.join(edit self, name: Str) -> List<Notice> fails Refusal {
 
 pub fn Room.leave(edit self, name: Str, now: MonotonicTime) -> List<Notice> {
   claim if (old self).is_racing_without(name) { result.is_empty() }
+  claim every notice in result { notice.is_chatter == (old @race is none) }
 
   @members.retain(member => member != name)
   departure = @tell_everyone("{name} has gone home.")
@@ -153,5 +155,5 @@ fn Room.follow(edit self, events: [Event], now: MonotonicTime) -> List<Notice> {
 }
 
 fn Room.tell_everyone(self, text: Str) -> List<Notice> {
-  @members.map(member => Notice { to: member, text })
+  @members.map(member => Notice { to: member, text, is_chatter: @race is none })
 }

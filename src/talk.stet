@@ -17,7 +17,7 @@ pub const options: listener.Options = listener.Options {
   shutdown_timeout: 4s,
   idle_timeout: 5m,
   files_per_connection: 0,
-  memory_per_connection: 2 * hub.max_outbox_size,
+  memory_per_connection: 2 * (hub.max_outbox_size + hub.max_chatter_size),
   limits: tasks.Limits { cpu: :per_slice(10s), memory: 4 << 20 },
 }
 
@@ -38,6 +38,9 @@ pub fn handle_connection(edit connection: listener.Connection) {
   connection.send(greeting)
   member = admit(edit connection) else return
   connection.idle_timeout = member_idle_timeout
+
+  // A stranger can fill the socket with chatter, so a full one is no worse than silence.
+  connection.write_timeout = member_idle_timeout
   serve_member(edit connection, member)
 }
 
