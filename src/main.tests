@@ -131,6 +131,56 @@ test "a latecomer watches, and is in the next race" with scenarios {
   })
 }
 
+// Plays a race in which everyone passes, and returns the order of turns in each round.
+fn turns_in_a_race(names: [Str]) -> List<Text> {
+  _ = send(names[0], "start\n")
+  for name in names { _ = send(name, "ready\n") }
+  var heard = ""
+  while not heard.contains("== Finish ==") {
+    for name in names {
+      reply = send(name, "pass\n")
+      if name == names[0] { heard.add(reply) }
+    }
+  }
+
+  heard.lines()
+    .filter_map(line => line.strip_suffix(" passes."))
+    .chunks(names.size)
+    .map(round => round.join(" "))
+}
+
+test "the first turn goes around from race to race" with scenarios {
+  with_server(() => {
+    names = ["ann", "bob", "cy"]
+    for name in names { _ = send(name, "join {name}\n") }
+    races = List.filled_by(4, _ => turns_in_a_race(names))
+    expect races.map(rounds => rounds[0])
+      == ["ann bob cy", "bob cy ann", "cy ann bob", "ann bob cy"]
+    expect races[1][1] == "cy ann bob"
+  })
+}
+
+test "the first turn goes on from someone who has left" with scenarios {
+  with_server(() => {
+    for name in ["ann", "bob", "cy"] { _ = send(name, "join {name}\n") }
+    for _ in 0..2 { _ = turns_in_a_race(["ann", "bob", "cy"]) }
+    _ = send("bob", "quit\n")
+    _ = send("dee", "join dee\n")
+    expect turns_in_a_race(["ann", "cy", "dee"])[0] == "cy dee ann"
+  })
+}
+
+test "someone who comes back counts as newly joined" with scenarios {
+  with_server(() => {
+    for name in ["ann", "bob"] { _ = send(name, "join {name}\n") }
+    for _ in 0..2 { _ = turns_in_a_race(["ann", "bob"]) }
+    _ = send("bob", "quit\n")
+    close("bob")
+    _ = send("bob", "join bob\n")
+    expect turns_in_a_race(["ann", "bob"])[0] == "bob ann"
+  })
+}
+
 test "cars aren't said to wait for someone who has gone home" with scenarios {
   with_server(() => {
     write_signs(["ann", "bob"])

@@ -118,7 +118,10 @@ pub type Race {
     every name, _ in old @hitchhikers { @hitchhikers.has(name) }
   }
 
-pub fn Race.new(names: [Text], seed: u64) -> Race {
+// The turns follow the order of `names`, going around from the one at `first`.
+pub fn Race.new(names: [Text], seed: u64, first: Size = 0) -> Race {
+  require first <= names.size
+
   claim every name: Text { not result.owes_letters_to(name) }
 
   var rng = random.new(seed)
@@ -129,7 +132,7 @@ pub fn Race.new(names: [Text], seed: u64) -> Race {
     hitchhikers: Map.of(names, name => (name, hitchhiker)),
     map,
     awaited: copy names,
-    next_turns: copy names,
+    next_turns: names[first..] + names[..first],
   }
 }
 

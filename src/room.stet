@@ -13,11 +13,15 @@ pub data Notice { to: Text, text: Text, is_chatter: Bool = false }
 
 pub type Room {
   rng: Rng,
-  pub readonly members: List<Text> = [],
+  pub readonly members: List<Text> = [],  // in order of joining
+  // The place in `members` just after whoever was first in line for the last race, or where they
+  // would be if they hadn't left. It may be at the end, where the next to join will go.
+  next_in_line: Size = 0,
   race: Race? = none,
   deadline: MonotonicTime? = none,  // when the race stops waiting for those who may act
 }
   claim @members.size <= max_members
+  claim @next_in_line <= @members.size
 
 pub fn Room.new(seed: u64) -> Room { Room { rng: random.new(seed) } }
 
@@ -53,6 +57,7 @@ pub fn Room.leave(edit self, name: Str, now: MonotonicTime) -> List<Notice> {
   claim if (old self).is_racing_without(name) { result.is_empty() }
   claim every notice in result { notice.is_chatter == (old @race is none) }
 
+  @next_in_line = @members[..@next_in_line].count(member => member != name)
   @members.retain(member => member != name)
   departure = @tell_everyone("{name} has gone home.")
   edit race = @race else return departure
@@ -76,7 +81,9 @@ pub fn Room.obey(edit self, name: Str, command: RoomCommand, now: MonotonicTime)
     :look(topic) => [Notice { to: name, text: @look(name, topic) }]
     :start => {
       if @race is not none { fail Refusal.race_under_way }
-      @race = Race(@members, @rng.next())
+      first = if @next_in_line < @members.size { @next_in_line } else { 0 }
+      @race = Race(@members, @rng.next(), first)
+      @next_in_line = first + 1
       @follow([:began], now)
     }
     :play(move) => {

@@ -45,6 +45,47 @@ test "whatever players do, their race ends once they fall silent" (seed: u64, st
   expect room.race is none
 }
 
+// Lets everyone run out of time until the race is over, and returns whose turns came, in order.
+fn Room.sit_out(edit self) -> List<Text> {
+  var turns = List<Text>()
+  while @deadline is some(deadline) {
+    for notice in @keep_time(deadline) {
+      if notice.text.contains("Your turn.") { turns.push(notice.to) }
+    }
+  }
+
+  turns
+}
+
+// The model numbers each arrival, and remembers the number of whoever was last first in line.
+test "turns go around in order of joining, whoever comes and goes" (seed: u64) {
+  var room = Room(seed), rng = random.stream(seed, 1), now = Clock.monotonic()
+  var present = List<(Int, Text)>(), last_first = -1, line = List<Text>()
+  for step in 0..60 {
+    name = "p{rng.below(4)}"
+    if not present.any(((_, each)) => each == name) {
+      _ = room.join(name)
+      present.push((step, name))
+    } else if rng.chance(0.4) {
+      _ = room.leave(name, now)
+      present.retain(((_, each)) => each != name)
+      line.retain(each => each != name)
+      if present.is_empty() { last_first = -1 }
+    } else if line.is_empty() {
+      _ = room.obey(name, :start, now)
+      order = present.sorted_by(((number, _)) => (number <= last_first, number))
+      last_first = order[0].0
+      line = order.map(((_, each)) => each)
+    } else {
+      expect room.obey(name, :start, now) fails :race_under_way
+      count = line.size
+      expect room.sit_out()
+        == List.filled_by(8 * count, turn => line[(turn / count + turn % count) % count])
+      line.clear()
+    }
+  }
+}
+
 type Action = join(Text) | leave(Text) | send(Text, RoomCommand) | run_out_of_time
 
 // Carries out the action, and returns all that `reader` is sent because of it.
