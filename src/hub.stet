@@ -128,6 +128,11 @@ pub fn Hub.take_outbox(edit self, player: Player) -> Outbox {
 }
 
 fn Hub.deliver(edit self, edit tx: Tx, room_name: Str, notices: [Notice]) {
+  claim every player: Player {
+    (any notice in notices { notice.to == player.name and not notice.is_chatter })
+      or @outboxes.get(player)?.leeway() == (old @outboxes).get(player)?.leeway()
+  }
+
   for notice in notices {
     player = Player { room: room_name, name: notice.to }
     if @outboxes.at(player).skips(notice) { continue }  // Editing a full outbox would copy it.

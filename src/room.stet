@@ -81,9 +81,8 @@ pub fn Room.obey(edit self, name: Str, command: RoomCommand, now: MonotonicTime)
     :look(topic) => [Notice { to: name, text: @look(name, topic) }]
     :start => {
       if @race is not none { fail Refusal.race_under_way }
-      first = if @next_in_line < @members.size { @next_in_line } else { 0 }
+      first = @pick_first_in_line()
       @race = Race(@members, @rng.next(), first)
-      @next_in_line = first + 1
       @follow([:began], now)
     }
     :play(move) => {
@@ -92,6 +91,14 @@ pub fn Room.obey(edit self, name: Str, command: RoomCommand, now: MonotonicTime)
       @follow(events, now)
     }
   }
+}
+
+fn Room.pick_first_in_line(edit self) -> Size {
+  require not @members.is_empty()  // Only a member can start a race.
+
+  first = if @next_in_line < @members.size { @next_in_line } else { 0 }
+  @next_in_line = first + 1
+  first
 }
 
 fn Room.look(self, name: Str, topic: Topic) -> Text fails Refusal {
