@@ -42,6 +42,8 @@ fn Outbox.skips(self, notice: Notice) -> Bool {
 fn Outbox.add(edit self, notice: Notice) {
   proved require not @skips(notice)
 
+  claim @is_last == (not notice.is_chatter and notice.text.size > (old self).leeway())
+
   if notice.is_chatter {
     @chatter_size += notice.text.size + 1
   } else if @text.size - @chatter_size + notice.text.size > max_outbox_size {
