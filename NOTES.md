@@ -1,5 +1,11 @@
 # Notes
 
+## Open question
+
+- **Does reading nothing for two hours count as silence?** Here it does, once the socket is full, so
+  that a frozen client gives up its place. A stranger's visits can be what filled it, which is the
+  one exception to rule 15. The alternative is to keep such a client for good.
+
 ## Rules that must always hold
 
 1. The letters on my sign never change order.

@@ -40,12 +40,14 @@ Among what you'll see:
       TORNE    back 9 12
       MALTON   back 2
 
+Type `back 2` to take the M back, or `keep` to take nothing.
+
 Friends who want a race of their own each type `join NAME ROOM`, with the same room.
 
 ## What's proved
 
-The proofs are about a race and its room. Reading commands, putting things into words and sending
-them to the right connection are only tested.
+The proofs are about a race, its room and what's waiting to be sent. Reading commands, putting
+things into words and sending them to the right connection are only tested.
 
 **Signs**
 
@@ -54,6 +56,8 @@ them to the right connection are only tested.
   every other letter. Taking letters back restores just those, which are three at most.
 - Each request earns one chance to take letters back, unless the race ends, and no letter comes back
   at any other time. A fair request, for a ride or for letters, is never refused.
+- Taking letters back, even none, is refused at any other time, so doing it late can't cost a turn.
+  A pass is accepted only on the player's turn to ask. That `keep` means taking none is only tested.
 - The two lists of towns have between them every town that can be read from a sign's uncrossed
   letters, left to right, and no other.
 - There's a hint for every town down the road that three letters or fewer would bring back. Each
@@ -75,10 +79,16 @@ random signs in every town, and through whole races.
 - Nobody ever ends up farther from the coast.
 - The winners are exactly those with the fewest miles to go. Announcing them is only tested.
 
-**Watchers**
+**Watchers and visitors**
 
 - While a race is on, nothing that a watcher does, whether joining, leaving or typing, causes a
   message to anyone else.
+- Joining a room, or leaving it when not in a race, uses up none of the 64 KiB by which anyone else
+  may fall behind before they're disconnected.
+- The notices that are queued for one person never exceed 128 KiB and one short line.
+
+It's only tested that someone who keeps up hears of every visit, that a racer misses nothing, and
+that a player whose socket is full of such news has two hours to start reading again.
 
 **Secrets**
 
@@ -87,6 +97,8 @@ random signs in every town, and through whole races.
 - The replies to `sign`, `map`, `cars` and `who` don't depend on those secrets, and nor does whether
   or why a move is refused.
 - Each notice of an event is worded from that event and from its reader's view alone.
+- Taking letters back is the same event however many are taken, even none, and nobody else is told
+  of that event.
 
 That the events themselves, such as whose turn comes next, give nothing away is only tested, by
 playing each step of a race again with other secrets. Nothing checks how long a reply takes. The
