@@ -1,10 +1,11 @@
 # Notes
 
-## Open question
+## Open questions
 
-- **Does reading nothing for two hours count as silence?** Here it does, once the socket is full, so
-  that a frozen client gives up its place. A stranger's visits can be what filled it, which is the
-  one exception to rule 15. The alternative is to keep such a client for good.
+- **What does `invite hard` get during a race?** Here it gets "invite whom?", since a line is read
+  before its room is asked. The alternative is "a race is already on".
+- **Should `invite` in a full room have words of its own?** Here it gets the same refusal as `join`,
+  though that ends by suggesting another room, and `dismiss` would be the better advice.
 
 ## Rules that must always hold
 
@@ -17,12 +18,17 @@
 7. Whoever ends nearest the coast wins.
 8. If I'm given a seat, I arrive, and I move at no other time.
 9. Nobody with a later turn costs me my ride.
-10. Nobody else is told what's on my sign, beyond the towns that I hold up.
+10. Nobody else is told what's on my sign, beyond the towns that I hold up. Only a computer's sign
+    is shown, and only at the finish.
 11. Nobody is told a car's unmentioned stops until it has left.
 12. Nobody outside my race can have anything sent to me while it's on.
 13. Declining my letters never costs me a turn, however late I do it.
 14. Unless I run out of time, nobody else is told whether I took letters back.
-15. Nobody can have me disconnected by coming and going.
+15. Nobody can have me disconnected by coming and going, or by having computers do so, unless I
+    accept nothing that I'm sent for two hours.
+16. A computer hitchhiker knows nothing that I wouldn't know in its place.
+17. It can make no move that I couldn't.
+18. A race never waits for a computer.
 
 ## Other rules
 
@@ -42,11 +48,11 @@
   letters from any that are crossed out, even in an earlier round. `keep` is `back` with no letters.
 - A player may show a town that's off their way. No car takes them, but they get letters back.
 - Whoever passes their turn loses no letters and gets none back. Everyone is told that they passed.
-  `pass` is refused at any other time.
+  `pass` is refused at any other time, but a late one that lands on their next turn counts.
 - Players have 5 minutes to write, 60 seconds for a turn, and 90 seconds to take letters back.
   Whoever is late loses that chance and keeps their sign as it is, and everyone is told.
 - Players who are equally near the coast share the win.
-- Rooms have no passwords. Anyone may join one that has fewer than six people, and anyone in it may
+- Rooms have no passwords. Anyone may join one that has fewer than six members, and anyone in it may
   start a race. Whoever joins during a race watches it. Watchers come and go unannounced, but `who`
   lists them.
 - Maps and routes come from the server's seed. README.md says what that means for their secrecy.
@@ -57,3 +63,25 @@
 - A connection is closed after a line of over 256 bytes, 64 KiB of other notices that it hasn't
   read, two hours of silence, or two hours in which it accepts nothing that it's sent. Before
   `join`, it's closed after 5 minutes of silence, or a line that's no command.
+
+## Computer hitchhikers
+
+- Anyone in a room may `invite` or `dismiss` one, between races. Its name is its level, a hyphen,
+  and the lowest number that no computer there has. No person's name has a hyphen.
+- A computer is a member like any other. It takes one of the six places, has its place in the order
+  of joining, stays from race to race, and is told of in the same words. News of its coming and
+  going may be missed, like a person's.
+- Between races, a person who joins a full room displaces the computer that was invited last. A
+  refused `join` displaces nobody.
+- The computers go when the last person does. If only watchers remain, they play the race out.
+- Whoever joins an empty room is told how to invite one.
+- A computer acts as soon as it may. With five sharp ones in a race, no reply in any room takes over
+  a quarter of a second.
+- While its sign spells a town up to three roads ahead, it shows such a town, and otherwise it
+  passes. It takes letters back so as to spell one, when it can.
+- An easy one's sign spells three to six towns. Against an easy one and a person who only passes, a
+  sharp one wins outright in at least 70% of races, and reaches the coast in at least 20%.
+- The same seed and commands give the same race. Maps and cars are what they'd be if people had made
+  the computers' moves.
+- The finish shows each computer's sign, in order of joining, with every town that the whole sign
+  spells, in the map's order.
