@@ -91,3 +91,8 @@ pub spec fn Car.looks_like(self, other: Car) -> Bool {
 pub fn Car.accepts(self, request: Request) -> Bool {
   request.from == @at and @ahead.has(request.to)
 }
+
+// The towns that a car from `here` could get to.
+pub fn towns_in_reach(here: Town, towns: [Town]) -> List<Town> {
+  towns.filter(town => here.leads_to(town) and town.row - here.row <= max_stops)
+}

@@ -38,3 +38,8 @@ test "the picture has every town and road" {
     `~~~~~~~~~~~~~~~~~~~~~~~~~~~ the coast ~~~~~~~~~~~~~~~~~~~~~~~~~~`,
   ]
 }
+
+// A town for each name that can be dealt in `row`.
+pub fn possible_towns(row: Int) -> List<Town> {
+  rows[row].names.words().map(name => Town { name, row, column: 0, miles: row_miles(row) })
+}
