@@ -1,4 +1,5 @@
 // Reads the lines that players type. Case doesn't matter.
+import ./computer { Level }
 import ./race { Move }
 import ./refusal { Refusal }
 import ./sign
@@ -7,7 +8,7 @@ pub const max_name_size = 12
 const default_room = "layby"
 
 pub type Command = join(name: Text, room: Text) | help | quit | in_room(RoomCommand)
-pub type RoomCommand = start | play(Move) | look(Topic)
+pub type RoomCommand = invite(Level) | dismiss(name: Text) | start | play(Move) | look(Topic)
 pub type Topic = map | sign | cars | who
 
 pub const help_text = """
@@ -19,6 +20,8 @@ pub const help_text = """
   When someone reaches the coast, or after {race.last_round} rounds, the nearest to it wins.
 
     join NAME [ROOM]  meet the others in a room
+    invite LEVEL      add a computer hitchhiker: invite easy, or: invite sharp
+    dismiss NAME      send a computer hitchhiker away
     start             begin a race for everyone in the room
     write LETTERS     write your sign, as often as you like
     ready             keep the sign that you have
@@ -43,6 +46,9 @@ pub fn parse(line: [u8]) -> Command fails Refusal {
     ["join", ..] => fail Refusal.bad_name
     ["quit"] => :quit
     ["help"] => :help
+    ["invite", word] if Level.from_name(word) is some(level) => :in_room(:invite(level))
+    ["invite", ..] => fail Refusal.bad_level
+    ["dismiss", name] => :in_room(:dismiss(name))
     ["start"] => :in_room(:start)
     [word] if Topic.from_name(word) is some(topic) => :in_room(:look(topic))
     words => :in_room(:play(parse_move(words)))
@@ -71,6 +77,7 @@ fn parse_places(words: [Str]) -> List<Int> fails Refusal {
 }
 
 // Other players see a name, so it mustn't be able to pass for a message or a terminal's escape.
+// Only a computer's name has a hyphen.
 fn parse_name(word: Str) -> Text fails Refusal {
   if word.size > max_name_size { fail Refusal.bad_name }
   if not word.bytes.all(byte => byte is 'a'..='z' | '0'..='9') { fail Refusal.bad_name }
@@ -81,6 +88,10 @@ expect parse(" JOIN  Ann ") == :join("ann", "layby")
 expect parse("join ann Diner2") == :join("ann", "diner2")
 expect parse(each("join", "join a b c", "join a:", "join abcdefghijklm", "join é")) fails :bad_name
 expect parse(each("thumb", "back", "show", "pass 1", "keep 1")) fails :unknown_command
+expect parse("Invite EASY") == :in_room(:invite(:easy))
+expect parse(each("invite", "invite hard", "invite easy easy")) fails :bad_level
+expect parse("dismiss Easy-1") == :in_room(:dismiss("easy-1"))
+expect parse(each("dismiss", "dismiss easy 1")) fails :unknown_command
 expect parse("write Sal ore") == :in_room(:play(:write("SALORE")))
 expect parse("show 1 3 14") == :in_room(:play(:show_places([0, 2, 13])))
 expect parse("Keep") == :in_room(:play(:take_back([])))

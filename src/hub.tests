@@ -8,6 +8,15 @@ test "nothing is kept once everyone has left" {
   expect state.rooms.is_empty() and state.outboxes.is_empty()
 }
 
+test "nor are the computers, even in the middle of a race" {
+  var state = Hub { rng: random.new(1) }, tx = Tx.for_test()
+  state.join(edit tx, ann)
+  state.obey(edit tx, ann, :invite(:easy))
+  if each(true, false) { state.obey(edit tx, ann, :start) }
+  state.leave(edit tx, ann)
+  expect state.rooms.is_empty() and state.outboxes.is_empty()
+}
+
 test "the outbox of a player who reads nothing stops growing" {
   var state = Hub { rng: random.new(1) }, tx = Tx.for_test()
   state.join(edit tx, ann)

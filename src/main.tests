@@ -465,3 +465,61 @@ test "nobody can tell what another player wrote, tried or took back" with scenar
   )
   expect heard == overheard("ready\n", "show alton\n", "pass\nkeep\n")
 }
+
+test "a bad invite or dismiss is refused, and nobody else is told" with scenarios {
+  with_server(() => {
+    for name in ["ann", "bob"] { _ = send(name, "join {name}\n") }
+    expect send("ann", "invite easy\n") == "bob walks up.\neasy-1 walks up.\n"
+    expect receive("bob") == "easy-1 walks up.\n"
+    for line in ["invite\n", "invite hard\n"] {
+      expect send("ann", line) == "Sorry, invite whom? Type: invite easy, or: invite sharp\n"
+    }
+
+    for line in ["dismiss bob\n", "dismiss easy-2\n"] {
+      expect send("ann", line) == "Sorry, there's no such computer hitchhiker here.\n"
+    }
+
+    expect receive("bob") == ""
+    expect send("cy", "join easy-2\n").ends_with("each up to 12 letters or digits.\n")
+    expect send("cy", "invite easy\n").starts_with("Sorry, you haven't joined yet.")
+    expect send("bob", "dismiss easy-1\n") == "easy-1 has gone home.\n"
+    expect send("ann", "who\n") == "easy-1 has gone home.\nBy the road: ann, bob.\n"
+  })
+}
+
+test "help lists invite and dismiss" with scenarios {
+  with_server(() => {
+    help = send("ann", "help\n")
+    expect help.contains("\n  invite LEVEL  ") and help.contains("\n  dismiss NAME  ")
+  })
+}
+
+test "a computer plays the race out for a watcher, and goes when the last person does"
+    with scenarios {
+  with_server(() => {
+    expect send("ann", "join ann\ninvite easy\nstart\nready\n").contains("Your turn.")
+    _ = send("bob", "join bob\n")
+    expect send("bob", "invite easy\ndismiss easy-1\n")
+      == "Sorry, a race is already on.\n".repeat(2)
+    expect receive("ann") == ""
+
+    _ = send("ann", "quit\n")
+    rest = receive("bob")
+    expect rest.starts_with(
+      "ann has gone home.\nIt's easy-1's turn.  (60 seconds)\neasy-1 holds up"
+    )
+    expect rest.ends_with("\neasy-1 wins!\nTo race again, type: start\n")
+    _ = send("bob", "quit\n")
+    expect send("cy", "join cy\n").contains("By the road: cy.\n")
+  })
+}
+
+test "a computer goes on when a person runs out of time, and never does so itself" with scenarios {
+  with_server(() => {
+    _ = send("ann", "join ann\ninvite easy\nstart\n")
+    wait(14m)
+    heard = receive("ann")
+    expect heard.count("ann ran out of time.") == 9 and heard.count("ran out of time") == 9
+    expect heard.count("It's easy-1's turn.") == 8 and heard.contains("easy-1 wins!")
+  })
+}

@@ -27,6 +27,8 @@ pub type Refusal =
   | no_race
   | race_under_way
   | bad_numbers
+  | bad_level
+  | no_such_computer
 
 pub fn Refusal.explanation(self) -> Text {
   match self {
@@ -52,5 +54,7 @@ pub fn Refusal.explanation(self) -> Text {
     :no_race => "no race is on. Type: start"
     :race_under_way => "a race is already on"
     :bad_numbers => "give letters by the numbers under them, with spaces between"
+    :bad_level => "invite whom? Type: invite easy, or: invite sharp"
+    :no_such_computer => "there's no such computer hitchhiker here"
   }
 }

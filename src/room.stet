@@ -1,19 +1,22 @@
 // A room is a group of players who race each other. Whoever joins during a race watches it.
+// Some of the players may be computers. The race can't tell them from people.
 import random { Rng }
 import ./command { RoomCommand, Topic }
+import ./computer { Level }
 import ./narration
-import ./race { Event, Race }
+import ./race { Event, Move, Race }
 import ./refusal { Refusal }
 
 pub const max_members = 6
 
-// Lines for one member of the room, without the last line's ending. Chatter is news of who comes
+// Lines for one person in the room, without the last line's ending. Chatter is news of who comes
 // and goes between races. A stranger can cause any amount of it, so a slow reader may miss some.
 pub data Notice { to: Text, text: Text, is_chatter: Bool = false }
 
 pub type Room {
   rng: Rng,
   pub readonly members: List<Text> = [],  // in order of joining
+  computers: Map<Text, Level> = Map(),    // the members who aren't people, in the same order
   // The place in `members` just after whoever was first in line for the last race, or where they
   // would be if they hadn't left. It may be at the end, where the next to join will go.
   next_in_line: Size = 0,
@@ -57,13 +60,23 @@ pub fn Room.leave(edit self, name: Str, now: MonotonicTime) -> List<Notice> {
   claim if (old self).is_racing_without(name) { result.is_empty() }
   claim every notice in result { notice.is_chatter == (old @race is none) }
 
-  @next_in_line = @members[..@next_in_line].count(member => member != name)
-  @members.retain(member => member != name)
-  departure = @tell_everyone("{name} has gone home.")
+  departure = @send_home(name)
+  if @people().is_empty() {
+    self = Room { rng: @rng }  // The computers go too.
+    return []
+  }
+
   edit race = @race else return departure
   if race.view(name).own is none { return [] }  // They were only watching.
   events = race.leave(name)
-  departure + @follow(events, now)
+  departure + @carry_on(events, now)
+}
+
+fn Room.send_home(edit self, name: Str) -> List<Notice> {
+  @next_in_line = @members[..@next_in_line].count(member => member != name)
+  @members.retain(member => member != name)
+  @computers.retain((each, _) => each != name)
+  @tell_everyone("{name} has gone home.")
 }
 
 pub fn Room.obey(edit self, name: Str, command: RoomCommand, now: MonotonicTime) -> List<Notice>
@@ -79,18 +92,35 @@ pub fn Room.obey(edit self, name: Str, command: RoomCommand, now: MonotonicTime)
 
   match command {
     :look(topic) => [Notice { to: name, text: @look(name, topic) }]
+    :invite(level) => @invite(level)
+    :dismiss(guest) => {
+      if @race is not none { fail Refusal.race_under_way }
+      if not @computers.has(guest) { fail Refusal.no_such_computer }
+      @send_home(guest)
+    }
     :start => {
       if @race is not none { fail Refusal.race_under_way }
       first = @pick_first_in_line()
       @race = Race(@members, @rng.next(), first)
-      @follow([:began], now)
+      @carry_on([:began], now)
     }
     :play(move) => {
       edit race = @race else fail Refusal.no_race
       events = race.play(name, move)
-      @follow(events, now)
+      @carry_on(events, now)
     }
   }
+}
+
+fn Room.invite(edit self, level: Level) -> List<Notice> fails Refusal {
+  if @race is not none { fail Refusal.race_under_way }
+  if @members.size >= max_members { fail Refusal.room_full }
+  var number = 1
+  while @computers.any((name, _) => name.ends_with("-{number}")) { number += 1 }
+  name = "{level.name}-{number}"
+  @members.push(name)
+  @computers[name] = level
+  @tell_everyone("{name} walks up.")
 }
 
 fn Room.pick_first_in_line(edit self) -> Size {
@@ -135,10 +165,35 @@ pub fn Room.keep_time(edit self, now: MonotonicTime) -> List<Notice> {
   if not @is_overdue(now) { return [] }
   edit race = @race else panic("only a race has a deadline")
   events = race.time_out()
-  @follow(events, now)
+  @carry_on(events, now)
 }
 
-// Tells each member what has just happened, sets the next deadline, and drops a race that's over.
+// Follows the events, and then the computers' moves, until the race needs a person or is over.
+fn Room.carry_on(edit self, events: [Event], now: MonotonicTime) -> List<Notice> {
+  var notices = @follow(events, now)
+  while @next_computer() is some(name) {
+    for move in @moves_of(name) {
+      edit race = @race else panic("only a computer's last move can end a race")
+      outcome = race.play(name, move) catch _ { panic("a computer makes only fair moves") }
+      notices.append(@follow(outcome, now))
+    }
+  }
+
+  notices
+}
+
+// The first computer that may act.
+fn Room.next_computer(self) -> Text? {
+  race = try @race
+  @computers.keys().first_where(name => race.view(name).may_act)
+}
+
+fn Room.moves_of(self, name: Str) -> List<Move> {
+  race = @race else panic("only a race has moves")
+  computer.moves(@computers[name], race.view(name))
+}
+
+// Tells each person what has just happened, sets the next deadline, and drops a race that's over.
 fn Room.follow(edit self, events: [Event], now: MonotonicTime) -> List<Notice> {
   // Each notice is worded from the view of the member who gets it.
   claim every notice in result {
@@ -149,7 +204,7 @@ fn Room.follow(edit self, events: [Event], now: MonotonicTime) -> List<Notice> {
 
   race = @race else panic("only a race has events")
   var notices = List<Notice>()
-  for member in @members {
+  for member in @people() {
     view = race.view(member)
     for event in events {
       if narration.describe(event, view) is some(text) { notices.push(Notice { to: member, text }) }
@@ -169,5 +224,7 @@ fn Room.follow(edit self, events: [Event], now: MonotonicTime) -> List<Notice> {
 }
 
 fn Room.tell_everyone(self, text: Str) -> List<Notice> {
-  @members.map(member => Notice { to: member, text, is_chatter: @race is none })
+  @people().map(member => Notice { to: member, text, is_chatter: @race is none })
 }
+
+fn Room.people(self) -> List<Text> { @members.filter(member => not @computers.has(member)) }
