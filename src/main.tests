@@ -523,3 +523,46 @@ test "a computer goes on when a person runs out of time, and never does so itsel
     expect heard.count("It's easy-1's turn.") == 8 and heard.contains("easy-1 wins!")
   })
 }
+
+test "only someone who joins an empty room is told how to get company" with scenarios {
+  with_server(() => {
+    expect send("ann", "join ann\n").ends_with("""
+      Welcome, ann. By the road: ann.
+      Once everyone is here, type: start
+      For company, type: invite easy, or: invite sharp
+
+      """)
+    expect send("bob", "join bob\n").ends_with("ann, bob.\nOnce everyone is here, type: start\n")
+  })
+}
+
+const room_is_full = "Sorry, that room has 6 hitchhikers already. Try: join NAME ROOM.\n"
+
+test "a person displaces the latest computer, but only between races" with scenarios {
+  with_server(() => {
+    expect send("ann", "join ann\n" + "invite easy\n".repeat(6))
+      .ends_with("easy-5 walks up.\n{room_is_full}")
+    expect send("bob", "join ann\n").ends_with("someone in that room has that name.\n")
+    expect send("ann", "who\n") == "By the road: ann, easy-1, easy-2, easy-3, easy-4, easy-5.\n"
+
+    expect send("bob", "join bob\n")
+      .starts_with("Welcome, bob. By the road: ann, easy-1, easy-2, easy-3, easy-4, bob.\n")
+    expect receive("ann") == "easy-5 has gone home.\nbob walks up.\n"
+
+    _ = send("bob", "start\n")
+    _ = receive("ann")
+    expect send("cy", "join cy\n").ends_with(room_is_full)
+    expect receive("ann") == "" and receive("bob") == ""
+  })
+}
+
+test "when people join and invite all at once, the people get the places" with scenarios {
+  with_server(() => {
+    _ = simulate(
+      only: [],
+      () => tasks.map_index(4, i => send("p{i}", "join p{i}\n" + "invite easy\n".repeat(3))),
+    )
+    roll_call = send("p0", "who\n").lines().last() else panic("who has no reply")
+    expect roll_call.count(" p") == 4 and roll_call.count(" easy-") == 2
+  })
+}

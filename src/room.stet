@@ -44,16 +44,30 @@ pub fn Room.join(edit self, name: Str) -> List<Notice> fails Refusal {
   }
 
   if @members.has(name) { fail Refusal.name_taken }
-  if @members.size >= max_members { fail Refusal.room_full }
+  departure = @make_room()
   (arrival, advice) = if @race is none {
     (@tell_everyone("{name} walks up."), "Once everyone is here, type: start")
   } else {
     (List<Notice>(), "A race is on. You can watch it, and be in the next.")
   }
 
+  offer = if @members.is_empty() {
+    "\nFor company, type: invite easy, or: invite sharp"
+  } else {
+    ""
+  }
+
   @members.push(name)
-  welcome = "Welcome, {name}. {@roll_call()}\n{advice}"
-  arrival + [Notice { to: name, text: welcome }]
+  welcome = "Welcome, {name}. {@roll_call()}\n{advice}{offer}"
+  departure + arrival + [Notice { to: name, text: welcome }]
+}
+
+// Between races, the computer that was invited last gives up its place in a full room.
+fn Room.make_room(edit self) -> List<Notice> fails Refusal {
+  if @members.size < max_members { return [] }
+  if @race is not none { fail Refusal.room_full }
+  latest = @members.last_where(member => @computers.has(member)) else fail Refusal.room_full
+  @send_home(latest)
 }
 
 pub fn Room.leave(edit self, name: Str, now: MonotonicTime) -> List<Notice> {

@@ -86,6 +86,44 @@ test "turns go around in order of joining, whoever comes and goes" (seed: u64) {
   }
 }
 
+// The model is a list of names, in which a computer's has a hyphen.
+test "people and computers come and go as they would on a plain list" (seed: u64) {
+  var room = Room(seed), rng = random.stream(seed, 1), now = Clock.monotonic()
+  var model = List<Text>()
+  for _ in 0..100 {
+    name = "p{rng.below(7)}"
+    level = Level.all[rng.below(Level.all.size)]
+    guest = "{level.name}-{rng.between(1, 5)}"
+    if not model.has(name) {
+      if model.size == 6 and model.find_last_where(each => each.has('-')) is some(latest) {
+        model.remove(latest)
+      }
+
+      if model.size == 6 {
+        expect room.join(name) fails :room_full
+      } else {
+        _ = room.join(name)
+        model.push(name)
+      }
+    } else if rng.chance(0.3) {
+      _ = room.leave(name, now)
+      model.retain(each => each != name)
+      if model.all(each => each.has('-')) { model.clear() }
+    } else if model.has(guest) {
+      _ = room.obey(name, :dismiss(guest), now)
+      model.retain(each => each != guest)
+    } else if model.size == 6 {
+      expect room.obey(name, :invite(level), now) fails :room_full
+    } else {
+      _ = room.obey(name, :invite(level), now)
+      free = [1, 2, 3, 4, 5].filter(n => not model.any(each => each.cut('-').1 == "{n}"))
+      model.push("{level.name}-{free[0]}")
+    }
+
+    expect room.members == model and room.computers.keys() == model.filter(each => each.has('-'))
+  }
+}
+
 type Action = join(Text) | leave(Text) | send(Text, RoomCommand) | run_out_of_time
 
 // Carries out the action, and returns all that `reader` is sent because of it.
