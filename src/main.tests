@@ -508,7 +508,8 @@ test "a computer plays the race out for a watcher, and goes when the last person
     expect rest.starts_with(
       "ann has gone home.\nIt's easy-1's turn.  (60 seconds)\neasy-1 holds up"
     )
-    expect rest.ends_with("\neasy-1 wins!\nTo race again, type: start\n")
+    expect rest.lines().last_items(3) is ["easy-1 wins!", sign, "To race again, type: start"]
+      and sign.starts_with("easy-1's sign was ")
     _ = send("bob", "quit\n")
     expect send("cy", "join cy\n").contains("By the road: cy.\n")
   })
@@ -564,5 +565,39 @@ test "when people join and invite all at once, the people get the places" with s
     )
     roll_call = send("p0", "who\n").lines().last() else panic("who has no reply")
     expect roll_call.count(" p") == 4 and roll_call.count(" easy-") == 2
+  })
+}
+
+// Plays a race in which these people pass, and returns all that the first of them is sent.
+fn race_of_passes(people: [Str]) -> Text {
+  var heard = send(people[0], "start\n")
+  for line in ["ready\n"] + List.filled(16, "pass\n") {
+    for name in people {
+      reply = send(name, line)
+      if name == people[0] { heard.add(reply) }
+    }
+  }
+
+  heard
+}
+
+test "a computer has its place in the order of turns, and only its sign is shown" with scenarios {
+  with_server(() => {
+    _ = send("ann", "join ann\ninvite easy\n")
+    _ = send("bob", "join bob\n")
+    for first_turn in ["Your turn.", "It's easy-1's turn.", "It's bob's turn."] {
+      lines = race_of_passes(["ann", "bob"]).lines()
+      expect lines
+          .first_where(line => line.contains(" turn.  (") or line.starts_with("Your turn."))
+          ?.starts_with(first_turn)
+        == true
+
+      [shown] = lines.filter(line => line.contains("sign was")) else panic("one sign is shown")
+      expect shown.starts_with("easy-1's sign was ")
+      spelled = shown.words().list()[4..].map(town => "{town}.")
+      held_up = lines.filter_map(line => line.strip_prefix("easy-1 holds up "))
+      expect 3 <= spelled.size <= 6
+      expect not held_up.is_empty() and held_up.all(town => spelled.has(town))
+    }
   })
 }

@@ -6,15 +6,18 @@ import ./road_map { Town }
 import ./sign { Sign }
 import ./view { Position, View }
 
+// A sign that everyone is shown at the finish.
+pub data OpenSign { owner: Text, letters: Text }
+
 // What someone is told of an event, given their view of the race as the event left it.
-pub fn describe(event: Event, view: View) -> Text? {
+pub fn describe(event: Event, view: View, open_signs: [OpenSign] = []) -> Text? {
   claim if event is :sign_changed(name) and name != view.reader { result is none }
 
-  text = try wording(event, view)
+  text = try wording(event, view, open_signs)
   if event.time_allowed() is some(time) { "{text}  ({time.seconds()} seconds)" } else { text }
 }
 
-fn wording(event: Event, view: View) -> Text? {
+fn wording(event: Event, view: View, open_signs: [OpenSign]) -> Text? {
   match event {
     :began => "\n== Write your signs ==\n{map_view(view)}\n{writing_prompt(view)}"
     :sign_changed(name) => {
@@ -38,8 +41,15 @@ fn wording(event: Event, view: View) -> Text? {
       "{scene}\n{try sign_view(view)}\n"
         + "Take back up to {sign.max_letters_back} letters. Type: back NUMBERS, or: keep"
     }
-    :finished => "\n== Finish ==\n{results(view)}\nTo race again, type: start"
+    :finished => {
+      signs = open_signs.map(open => open_sign_line(open, view.map.towns)).join("")
+      "\n== Finish ==\n{results(view)}\n{signs}To race again, type: start"
+    }
   }
+}
+
+fn open_sign_line(open: OpenSign, towns: [Town]) -> Text {
+  "{open.owner}'s sign was {open.letters}: {town_list(Sign(open.letters).spelled_towns(towns))}\n"
 }
 
 fn writing_prompt(view: View) -> Text {

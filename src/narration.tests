@@ -195,3 +195,16 @@ test "each round's report has the true routes, and what became of each rider" (s
     }
   }
 }
+
+test "an open sign is shown with every town that it spells, in the map's order" (seed: u64) {
+  race = Race(["ann"], seed)
+  var rng = random.stream(seed, 1)
+  signs =
+    List.filled_by(2, i => OpenSign { owner: "easy-{i}", letters: bot.random_letters(edit rng) })
+  finish = describe(:finished, race.view("ann"), signs) else panic("everyone is told")
+  for index, OpenSign { owner, letters } in signs {
+    hidden = race.map.towns.map(town => town.name).filter(name => is_hidden_in(name, letters))
+    list = if hidden.is_empty() { "nothing" } else { hidden.join(" ") }
+    expect finish.lines().last_items(3)[index] == "{owner}'s sign was {letters}: {list}"
+  }
+}

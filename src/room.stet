@@ -3,7 +3,7 @@
 import random { Rng }
 import ./command { RoomCommand, Topic }
 import ./computer { Level }
-import ./narration
+import ./narration { OpenSign }
 import ./race { Event, Move, Race }
 import ./refusal { Refusal }
 
@@ -209,19 +209,22 @@ fn Room.moves_of(self, name: Str) -> List<Move> {
 
 // Tells each person what has just happened, sets the next deadline, and drops a race that's over.
 fn Room.follow(edit self, events: [Event], now: MonotonicTime) -> List<Notice> {
-  // Each notice is worded from the view of the member who gets it.
+  // Each notice is worded from the view of the member who gets it, and the signs that are open.
   claim every notice in result {
     old @race is some(race) and any event in events {
-      narration.describe(event, race.view(notice.to)) == notice.text
+      narration.describe(event, race.view(notice.to), (old self).open_signs()) == notice.text
     }
   }
 
   race = @race else panic("only a race has events")
+  open_signs = @open_signs()
   var notices = List<Notice>()
   for member in @people() {
     view = race.view(member)
     for event in events {
-      if narration.describe(event, view) is some(text) { notices.push(Notice { to: member, text }) }
+      if narration.describe(event, view, open_signs) is some(text) {
+        notices.push(Notice { to: member, text })
+      }
     }
   }
 
@@ -235,6 +238,16 @@ fn Room.follow(edit self, events: [Event], now: MonotonicTime) -> List<Notice> {
   }
 
   notices
+}
+
+// The computers' signs, once the race is over.
+fn Room.open_signs(self) -> List<OpenSign> {
+  race = @race else panic("only a race has signs")
+  if race.phase is not :over { return [] }
+  @computers.keys().map(owner => {
+    own = race.view(owner).own else panic("a computer is in every race that its room has")
+    OpenSign { owner, letters: own.sign.letters }
+  })
 }
 
 fn Room.tell_everyone(self, text: Str) -> List<Notice> {
