@@ -2,9 +2,9 @@
 import random { Rng }
 import ./road_map { RoadMap, Town }
 
-const cars_per_town = 3
-const min_stops = 2
-const max_stops = 3
+pub const cars_per_town = 3
+pub const min_stops = 2
+pub const max_stops = 3
 const seat_counts = [1, 1, 2]
 const looks: List<Text> = ["red", "blue", "green", "rusty", "muddy", "dented", "shiny", "wheezing"]
 const kinds: List<Text> = ["van", "hearse", "pickup", "camper", "coupe", "milk truck", "tractor"]
@@ -92,7 +92,11 @@ pub fn Car.accepts(self, request: Request) -> Bool {
   request.from == @at and @ahead.has(request.to)
 }
 
-// The towns that a car from `here` could get to.
+// Whether a car from `here` could get to `town`.
+pub fn is_in_reach(here: Town, town: Town) -> Bool {
+  here.leads_to(town) and town.row - here.row <= max_stops
+}
+
 pub fn towns_in_reach(here: Town, towns: [Town]) -> List<Town> {
-  towns.filter(town => here.leads_to(town) and town.row - here.row <= max_stops)
+  towns.filter(town => is_in_reach(here, town))
 }

@@ -394,5 +394,6 @@ pub fn Race.view(self, reader: Str) -> View {
     awaited: @awaited,
     positions: @hitchhikers.map((name, hitchhiker) => Position { name, town: hitchhiker.town }),
     cars: @cars.map(car => car.view()),
+    requests: @requests,
   }
 }

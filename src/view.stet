@@ -1,6 +1,6 @@
 // All that one person may know of a race. Narration works from this alone, so it can't give away a
 // secret stop or someone else's sign. Anything that's added here is told to that person.
-import ./car { CarView }
+import ./car { CarView, Request }
 import ./race { Hitchhiker, Phase }
 import ./road_map { RoadMap, Town }
 
@@ -16,6 +16,7 @@ pub data View {
   awaited: [Text],
   positions: List<Position>,
   cars: List<CarView>,
+  requests: [Request],  // the towns that have been held up for those cars
 }
 
 // Everyone who is nearest the coast. At the end of the race they share the win.
