@@ -5,11 +5,12 @@ import random { Rng }
 import ./advice
 import ./car { towns_in_reach }
 import ./lettering
+import ./plan
 import ./race { Hitchhiker, Move }
 import ./road_map { Town }
 import ./view { View }
 
-pub type Level = easy
+pub type Level = easy | sharp
 
 // All that the computer does, now that it may act.
 pub fn moves(level: Level, view: View) -> List<Move> {
@@ -32,6 +33,7 @@ fn write(level: Level, view: View) -> Text {
   var rng = whims(view)
   match level {
     :easy => lettering.easy_letters(view.map.start(), view.map.towns, edit rng)
+    :sharp => lettering.sharp_letters(view.map, edit rng)
   }
 }
 
@@ -41,6 +43,7 @@ fn ask(level: Level, own: Hitchhiker, view: View) -> Move {
   match level {
     :easy =>
       :show((towns.first_where(town => is_mentioned(town, own.town, view)) else towns[0]).name)
+    :sharp => :show_places(plan.best_request(own, view) else panic("a plan has every town"))
   }
 }
 
@@ -54,5 +57,6 @@ fn letters_back(level: Level, own: Hitchhiker, view: View) -> List<Int> {
       hints = advice.hints(own.sign, own.town, towns_in_reach(own.town, view.map.towns))
       hints.first()?.places else []
     }
+    :sharp => plan.best_letters_back(own, view.map.towns)
   }
 }

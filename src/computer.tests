@@ -55,3 +55,26 @@ test "computers of one level don't all write the same sign" {
   race = Race(List.filled_by(5, i => "{level.name}-{i + 1}"), 7)
   expect Set.of(race.awaited.map(name => write(level, race.view(name)))).size > 1
 }
+
+// Plays a race against an easy computer and a person who only passes, and returns the sharp one's
+// town, and whether it won outright.
+fn sharp_result(seed: Int) -> (Town, Bool) {
+  var race = Race(["ann", "easy-1", "sharp-2"], u64(seed), Size(seed % 3))
+  while copy race.awaited.first() is some(name) {
+    planned: List<Move> = match Level.from_name(name.cut('-').0) {
+      some(level) => moves(level, race.view(name))
+      none => [if race.phase is :writing { :ready } else { :pass }]
+    }
+
+    for move in planned { _ = race.play(name, move) }
+  }
+
+  view = race.view("sharp-2")
+  (view.own?.town else panic("nobody leaves"), view.leaders().map(each => each.name) == ["sharp-2"])
+}
+
+test "a sharp computer wins 70% of races outright, and reaches the coast in 20%" {
+  results = List.filled_by(200, seed => sharp_result(seed))
+  expect results.count(((_, has_won)) => has_won) >= 140
+  expect results.count(((town, _)) => town.is_on_coast()) >= 40
+}

@@ -1,11 +1,13 @@
 // Makes up the signs that computer hitchhikers write.
 import random { Rng }
 import ./car
-import ./race { min_towns }
-import ./road_map { Town }
+import ./plan
+import ./race { min_towns, spare_sign }
+import ./road_map { RoadMap, Town }
 import ./sign { Sign, max_letters }
 
 const max_easy_towns = 6
+const sharp_drafts = 10  // With many more, sharp rivals would all hit on the same sign.
 
 // Returns the fewest letters in which both `one` and `other` can be read.
 fn weave(one: Str, other: Str) -> Text {
@@ -64,4 +66,29 @@ fn trios_below(limit: Size) -> List<(Int, Int, Int)> {
 fn is_easy(letters: Str, towns: [Town]) -> Bool {
   letters.size <= max_letters
     and min_towns <= Sign(letters).spelled_towns(towns).size <= max_easy_towns
+}
+
+// The draft that's likely to reach the coast soonest.
+pub fn sharp_letters(map: RoadMap, edit rng: Rng) -> Text {
+  var drafts = List.filled_by(sharp_drafts, _ => draft(map, edit rng))
+  drafts.retain(letters => Sign(letters).spelled_towns(map.towns).size >= min_towns)
+  drafts.min_by(letters => plan.rounds_to_coast(letters, map.start(), map.towns))
+    else spare_sign(map).letters
+}
+
+// Picks a way to the coast, and weaves in as many of its towns as fit, beginning with the last.
+fn draft(map: RoadMap, edit rng: Rng) -> Text {
+  var route = List<Town>(), here = map.start()
+  while rng.choice(map.next_towns(here)) is some(next) {
+    route.push(next)
+    here = next
+  }
+
+  var letters = ""
+  for _, town in reverse route {
+    longer = weave(town.name, letters)
+    if longer.size <= max_letters { letters = longer }
+  }
+
+  letters
 }

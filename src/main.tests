@@ -499,7 +499,7 @@ test "a computer plays the race out for a watcher, and goes when the last person
   with_server(() => {
     expect send("ann", "join ann\ninvite easy\nstart\nready\n").contains("Your turn.")
     _ = send("bob", "join bob\n")
-    expect send("bob", "invite easy\ndismiss easy-1\n")
+    expect send("bob", "invite sharp\ndismiss easy-1\n")
       == "Sorry, a race is already on.\n".repeat(2)
     expect receive("ann") == ""
 
@@ -599,5 +599,80 @@ test "a computer has its place in the order of turns, and only its sign is shown
       expect 3 <= spelled.size <= 6
       expect not held_up.is_empty() and held_up.all(town => spelled.has(town))
     }
+  })
+}
+
+test "a computer gets the lowest number that no other has" with scenarios {
+  with_server(() => {
+    _ = send("ann", "join ann\n")
+    expect send("ann", "invite easy\ninvite sharp\n") == "easy-1 walks up.\nsharp-2 walks up.\n"
+    expect send("ann", "dismiss easy-1\n") == "easy-1 has gone home.\n"
+    expect send("ann", "invite sharp\nwho\n")
+      == "sharp-1 walks up.\nBy the road: ann, sharp-2, sharp-1.\n"
+  })
+}
+
+test "a round against a sharp computer, as the player sees it" with scenarios {
+  var alone = ""
+  with_server(() => {
+    _ = send("ann", "join ann\n")
+    alone = send("ann", "start\n")
+  })
+
+  with_server(() => {
+    _ = send("ann", "join ann\ninvite sharp\n")
+    expect send("ann", "start\n") == alone + "sharp-1 is ready.\n"
+    expect send("ann", "write smalrtoernsea\nready\n").contains("""
+      Pulling up in NOWHERE, for ann, sharp-1:
+        red coupe            1 seat   ? > MORE
+        rusty tractor        2 seats  ? > ALNE > ?
+        blue camper          1 seat   ? > ? > ALTON
+      """)
+
+    report = send("ann", "show alton\n")
+    expect report.starts_with(
+      "ann holds up ALTON.\nIt's sharp-1's turn.  (60 seconds)\nsharp-1 holds up "
+    )
+    expect report.contains("\nann rides the blue camper to ALTON.\n")
+
+    round = send("ann", "back 2\n")
+    expect round.contains("== Round 2 of 8 ==") and round.contains("\nsharp-1 holds up ")
+    expect round.ends_with("Your turn. Type: show TOWN, or: pass  (60 seconds)\n")
+  })
+}
+
+// All that ann is told of a sharp computer, in a race in which she writes `letters` and passes.
+fn news_of_sharp(letters: Str) -> List<Text> {
+  var heard = ""
+  with_server(() => {
+    heard =
+      send("ann", "join ann\ninvite sharp\nstart\nwrite {letters}\nready\n" + "pass\n".repeat(8))
+  })
+
+  heard.lines().filter(line => line.contains("sharp-1")).map(line => copy line)
+}
+
+test "a computer plays the same whatever is on my sign" with scenarios {
+  news = news_of_sharp("smalrtoernsea")
+  for start in ["sharp-1 holds up ", "sharp-1 rides ", "sharp-1's sign was "] {
+    expect news.any(line => line.starts_with(start))
+  }
+
+  expect news == news_of_sharp("marlton")
+}
+
+test "inviting and dismissing computers can't throw anyone out" with scenarios {
+  with_server(() => {
+    for name in ["ann", "bob"] { _ = send(name, "join {name}\n") }
+    for _ in 0..12 {  // Each time around is worth 19,500 bytes of notices.
+      expect send("bob", "invite easy\ndismiss easy-1\n".repeat(500))
+        == "easy-1 walks up.\neasy-1 has gone home.\n".repeat(500)
+    }
+
+    _ = send("bob", "invite sharp\nstart\n")
+    backlog = receive("ann")
+    expect backlog.contains("\n== Write your signs ==\n")
+    expect backlog.ends_with("\nsharp-1 is ready.\n")
+    expect send("ann", "ready\n") == "ann is ready.\n"
   })
 }
