@@ -251,3 +251,74 @@ test "whenever people go home, all that's printed still reads whole" (seed: u64)
     for text in room.sent_to(reader, action) { expect_no_empty_list(text) }
   }
 }
+
+// Has people named like the computers in `levels` make the computers' moves, for as long as one of
+// them may act. They decide in a race with other secrets. Returns all that p0 is sent.
+fn Room.stand_in(
+  edit self,
+  levels: Map<Text, Level>,
+  now: MonotonicTime,
+  edit rng: Rng,
+) -> List<Text> {
+  var sent = List<Text>()
+  while copy @race is some(race) {
+    name = levels.keys().first_where(each => race.view(each).may_act) else break
+    var imagined = copy race
+    change_secret_stops(edit imagined, edit rng)
+    change_other_signs(edit imagined, name, "", edit rng)
+    for move in computer.moves(levels[name], imagined.view(name)) {
+      sent += @obey(name, :play(move), now).filter(each => each.to == "p0").map(each => each.text)
+    }
+  }
+
+  sent
+}
+
+test "a race with computers is the race that people would have, making their moves" (seed: u64) {
+  var room = Room(seed), twin = Room(seed), rng = random.stream(seed, 1)
+  for person in ["p0", "p1"] {
+    _ = room.join(person)
+    for _ in 0..rng.between(1, 2) {
+      _ = room.obey(person, :invite(Level.all[rng.below(2)]), Clock.monotonic())
+    }
+  }
+
+  for member in room.members { _ = twin.join(member) }
+  for _ in 0..3 {
+    var action = Action.send("p0", :start)
+    loop {
+      now = if action is :run_out_of_time { try room.deadline } else { Clock.monotonic() }
+      sent = room.sent_to("p0", action).join("\n")
+      expected = twin.sent_to("p0", action) + twin.stand_in(room.computers, now, edit rng)
+      expect sent.lines().filter(line => not line.contains("'s sign was "))
+        == expected.join("\n").lines()
+      expect room.deadline == twin.deadline
+
+      race = copy room.race else break
+      expect not sent.contains("'s sign was ")
+      actor = race.awaited[0]
+      expect not room.computers.has(actor)
+      move = bot.next_move(race.view(actor), edit rng)
+      action = if rng.chance(0.1) { :run_out_of_time } else { :send(actor, :play(move)) }
+    }
+  }
+}
+
+test "whenever the last racer who's a person leaves, a watcher gets the rest at once" (seed: u64) {
+  var room = Room(seed), rng = random.stream(seed, 1), now = Clock.monotonic()
+  _ = room.join("p0")
+  for _ in 0..4 { _ = room.obey("p0", :invite(Level.all[rng.below(2)]), now) }
+  _ = room.obey("p0", :start, now)
+  _ = room.join("watcher")
+  for _ in 0..rng.below(4) {
+    race = copy room.race else return
+    _ = room.sent_to("p0", :send("p0", :play(bot.next_move(race.view("p0"), edit rng))))
+  }
+
+  if room.race is none { return }
+  rest = room.sent_to("watcher", :leave("p0")).join("\n")
+  expect room.race is none and room.deadline is none
+  expect rest.lines().last_items(5)[..4].map(line => line.cut('\'').0).join(" ")
+    == room.members[..4].join(" ")
+  expect rest.size < 32 << 10  // A watcher may fall twice as far behind.
+}
