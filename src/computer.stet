@@ -37,7 +37,23 @@ fn write(level: Level, view: View) -> Text {
   }
 }
 
+spec fn is_near(here: Town, town: Town) -> Bool { here.leads_to(town) and town.row <= here.row + 3 }
+
 fn ask(level: Level, own: Hitchhiker, view: View) -> Move {
+  // It shows a town that its sign spells up to three roads ahead, and passes only if there's none.
+  claim match result {
+    :show(name) => any town in view.map.towns {
+      is_near(own.town, town) and town.name == name and own.sign.can_spell(town.name.bytes)
+    }
+    :show_places(places) => any town in view.map.towns {
+      is_near(own.town, town) and own.sign.spells_at(places, town.name.bytes)
+    }
+    :pass => every town in view.map.towns {
+      not (is_near(own.town, town) and own.sign.can_spell(town.name.bytes))
+    }
+    else => false
+  }
+
   towns = own.sign.spelled_towns(towns_in_reach(own.town, view.map.towns))
   if towns.is_empty() { return :pass }
   match level {

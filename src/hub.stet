@@ -97,6 +97,8 @@ pub fn Hub.leave(edit self, edit tx: Tx, player: Player) {
 }
 
 pub fn Hub.obey(edit self, edit tx: Tx, player: Player, command: RoomCommand) fails Refusal {
+  claim if command is :invite(_) | :dismiss(_) { @keeps_leeway(old self, player) }
+
   notices = @rooms.at_to_edit(player.room).obey(player.name, command, Clock.monotonic())
   @deliver(edit tx, player.room, notices)
 }

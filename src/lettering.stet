@@ -39,6 +39,8 @@ fn weave(one: Str, other: Str) -> Text {
 
 // Three towns near the start, down one road if it can, with no thought for what comes after them.
 pub fn easy_letters(start: Town, towns: [Town], edit rng: Rng) -> Text {
+  claim result.size <= 14 and 3 <= Sign(result).spelled_towns(towns).size <= 6
+
   near = car.towns_in_reach(start, towns)
   var trios = trios_below(near.size)
   rng.shuffle(edit trios)

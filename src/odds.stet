@@ -21,6 +21,7 @@ pub fn of_a_seat(here: Town, town: Town, view: View) -> F64 {
   of_enough_seats(view.cars.filter(car => car.at == here), town, rivals + 1)
 }
 
+// allow(may-not-terminate): each call has one car fewer, and a town has three
 fn of_enough_seats(cars: [CarView], town: Town, wanted: Int) -> F64 {
   if wanted <= 0 { return 1.0 }
   car = cars.first() else return 0.0

@@ -29,6 +29,7 @@ fn uncrossed(sign: Sign) -> Places {
 }
 
 // Every way to read `word` in `letters`, from the place `start` on.
+// allow(may-not-terminate): each call has one letter fewer of a town's name
 fn readings(letters: Str, word: Str, start: Int = 0) -> List<Places> {
   if word.is_empty() { return [0] }
   var found = List<Places>()
@@ -54,6 +55,8 @@ fn Leg.can_follow(self, here: Town, kept: Places) -> Bool {
 
 // Every leg that can be read in `letters`. The towns are in the map's order.
 fn legs_of(letters: Str, towns: [Town]) -> List<Leg> {
+  claim every leg in result { towns.has(leg.town) }
+
   var legs = List<Leg>()
   for index in reverse 0..towns.size {
     town = towns[index]
@@ -83,10 +86,17 @@ pub fn rounds_to_coast(letters: Str, start: Town, towns: [Town]) -> F64 {
 
 // The letters to show. Returns none if the sign spells no town that a car could get to.
 pub fn best_request(own: Hitchhiker, view: View) -> List<Int>? {
+  claim if result is some(places) {
+    any town in view.map.towns {
+      is_in_reach(own.town, town) and own.sign.spells_at(places, town.name.bytes)
+    }
+  }
+
   here = own.town
   legs = legs_of(own.sign.letters, view.map.towns)
-  unusable = ~uncrossed(own.sign)
-  choices = legs.filter(leg => (leg.places & unusable) == 0 and is_in_reach(here, leg.town))
+  choices = legs.filter(
+    leg => is_in_reach(here, leg.town) and own.sign.reads(listed(leg.places), leg.town.name)
+  )
   best = try choices.min_by(leg => {
     chance = odds.of_a_seat(here, leg.town, view)
     if view.round == last_round { return chance * F64(leg.town.miles - here.miles) }

@@ -25,8 +25,20 @@ pub type Room {
 }
   claim @members.size <= max_members
   claim @next_in_line <= @members.size
+  // Whatever anyone does, and whoever runs out of time, the race isn't left waiting for a computer.
+  claim every pub method {
+    (old self).waits_for_a_computer() or not @waits_for_a_computer()
+  }
 
-pub fn Room.new(seed: u64) -> Room { Room { rng: random.new(seed) } }
+pub fn Room.new(seed: u64) -> Room {
+  claim not result.waits_for_a_computer()
+
+  Room { rng: random.new(seed) }
+}
+
+spec fn Room.waits_for_a_computer(self) -> Bool {
+  @race is some(race) and any name, _ in @computers { race.view(name).may_act }
+}
 
 // Whether a race is on, and `name` isn't in it. Such a person can come, go and type without limit,
 // so if others were told of it, they could fill a racer's outbox and have them disconnected.
@@ -41,6 +53,15 @@ pub spec fn Room.has_racer(self, name: Str) -> Bool {
 pub fn Room.join(edit self, name: Str) -> List<Notice> fails Refusal {
   claim if succeeds and old @race is not none {
     every notice in result { notice.to == name }
+  }
+
+  claim if succeeds {
+    every notice in result { notice.to == name or notice.is_chatter }
+  }
+
+  // Only a computer can be displaced, and only by a join that succeeds between races.
+  claim every member in old @members {
+    @members.has(member) or (succeeds and old @race is none and (old @computers).has(member))
   }
 
   if @members.has(name) { fail Refusal.name_taken }
@@ -64,6 +85,10 @@ pub fn Room.join(edit self, name: Str) -> List<Notice> fails Refusal {
 
 // Between races, the computer that was invited last gives up its place in a full room.
 fn Room.make_room(edit self) -> List<Notice> fails Refusal {
+  claim if succeeds {
+    every notice in result { notice.is_chatter }
+  }
+
   if @members.size < max_members { return [] }
   if @race is not none { fail Refusal.room_full }
   latest = @members.last_where(member => @computers.has(member)) else fail Refusal.room_full
@@ -97,6 +122,11 @@ pub fn Room.obey(edit self, name: Str, command: RoomCommand, now: MonotonicTime)
     fails Refusal {
   claim if succeeds and (old self).is_racing_without(name) {
     every notice in result { notice.to == name }
+  }
+
+  // Computers come and go only between races, and that's chatter.
+  claim if succeeds and command is :invite(_) | :dismiss(_) {
+    old @race is none and every notice in result { notice.is_chatter }
   }
 
   // Only whoever looks is told what they see.
@@ -184,6 +214,9 @@ pub fn Room.keep_time(edit self, now: MonotonicTime) -> List<Notice> {
 
 // Follows the events, and then the computers' moves, until the race needs a person or is over.
 fn Room.carry_on(edit self, events: [Event], now: MonotonicTime) -> List<Notice> {
+  claim not @waits_for_a_computer()
+  claim every notice in result { not notice.is_chatter }
+
   var notices = @follow(events, now)
   while @next_computer() is some(name) {
     for move in @moves_of(name) {
@@ -207,8 +240,21 @@ fn Room.moves_of(self, name: Str) -> List<Move> {
   computer.moves(@computers[name], race.view(name))
 }
 
+pub proof fn a_computer_knows_no_secrets(one: Room, other: Room, name: Str) {
+  require one.computers.get(name) is some(level) and other.computers.get(name) == level
+  require one.race is some(race) and other.race is some(twin) and race.looks_like(twin, name)
+
+  claim one.moves_of(name) == other.moves_of(name)
+
+  if one.race is some(first) and other.race is some(second) {
+    race.a_view_has_no_secrets(first, second, name)
+  }
+}
+
 // Tells each person what has just happened, sets the next deadline, and drops a race that's over.
 fn Room.follow(edit self, events: [Event], now: MonotonicTime) -> List<Notice> {
+  claim every notice in result { not notice.is_chatter }
+
   // Each notice is worded from the view of the member who gets it, and the signs that are open.
   claim every notice in result {
     old @race is some(race) and any event in events {
@@ -242,6 +288,14 @@ fn Room.follow(edit self, events: [Event], now: MonotonicTime) -> List<Notice> {
 
 // The computers' signs, once the race is over.
 fn Room.open_signs(self) -> List<OpenSign> {
+  // No person's sign is ever open, and nobody's is while the race is on.
+  claim every open in result {
+    @computers.has(open.owner)
+      and @race is some(race)
+      and race.phase is :over
+      and race.view(open.owner).own?.sign.letters == open.letters
+  }
+
   race = @race else panic("only a race has signs")
   if race.phase is not :over { return [] }
   @computers.keys().map(owner => {
