@@ -133,7 +133,8 @@ pub fn Hub.take_outbox(edit self, player: Player) -> Outbox {
 
 fn Hub.deliver(edit self, edit tx: Tx, room_name: Str, notices: [Notice]) {
   claim every player: Player {
-    (any notice in notices { notice.to == player.name and not notice.is_chatter })
+    (player.room == room_name
+        and any notice in notices { notice.to == player.name and not notice.is_chatter })
       or @outboxes.get(player)?.leeway() == (old @outboxes).get(player)?.leeway()
   }
 
