@@ -44,6 +44,20 @@ Type `back 2` to take the M back, or `keep` to take nothing.
 
 Friends who want a race of their own each type `join NAME ROOM`, with the same room.
 
+## Computer hitchhikers
+
+For company, type `invite easy` or `invite sharp` between races, and `dismiss NAME` to send one
+away. They play by your rules, know only what you'd know, and never keep you waiting. The finish
+shows their signs, so you can see how it's done:
+
+    sharp-2's sign was MSALTORERN: MAR ALE MALT SALT STORE SOREN SALON MALEN MALTON SALTERN
+
+An easy one hides three nearby towns in its sign, and doesn't look ahead. A sharp one plans a chain
+of towns to the coast, and weighs each round's cars. In 1,000 races on different maps, between one
+of each and a person who only passes, the sharp one **won outright in 99.8%** and **reached the
+coast in 97.8%**. With ten rooms of five sharp ones all racing flat out, the slowest reply took
+about 7 ms. test/computers.stet measures all three on the built server.
+
 ## What's proved
 
 The proofs are about a race, its room and what's waiting to be sent. Reading commands, putting
@@ -83,12 +97,30 @@ random signs in every town, and through whole races.
 
 - While a race is on, nothing that a watcher does, whether joining, leaving or typing, causes a
   message to anyone else.
-- Joining a room, or leaving it when not in a race, uses up none of the 64 KiB by which anyone else
-  may fall behind before they're disconnected.
+- Joining a room, leaving it when not in a race, and inviting or dismissing a computer use up none
+  of the 64 KiB by which anyone else may fall behind before they're disconnected.
 - The notices that are queued for one person never exceed 128 KiB and one short line.
 
 It's only tested that someone who keeps up hears of every visit, that a racer misses nothing, and
 that a player whose socket is full of such news has two hours to start reading again.
+
+**Computers**
+
+- The moves that a computer chooses are the same whatever is on anyone else's sign, and whatever
+  stops the drivers haven't mentioned.
+- No command, arrival, departure or time limit leaves a race waiting for a computer.
+- On its turn, it chooses a town that its sign spells up to three roads ahead, and passes only if
+  there's none.
+- Computers are invited and dismissed only between races. A `join` never displaces a person, and
+  displaces nobody if it's refused or a race is on.
+
+A computer's moves go through the same code as a person's, which can't tell them apart, so all
+that's proved of signs and rides holds for it too. That an easy sign spells three to six towns is
+checked each time that one is written, and a test shows that every map has such a sign.
+
+It's only tested that a computer always comes up with a move that's accepted, that it takes the
+right letters back, and that maps, cars and notices are what they'd be if people had made its moves.
+So are its name, which one is displaced, and that the computers go with the last person.
 
 **Secrets**
 
@@ -96,13 +128,15 @@ that a player whose socket is full of such news has two hours to start reading a
   drivers haven't mentioned. That holds for watchers too.
 - The replies to `sign`, `map`, `cars` and `who` don't depend on those secrets, and nor does whether
   or why a move is refused.
-- Each notice of an event is worded from that event and from its reader's view alone.
+- Each notice of an event is worded from that event and from its reader's view alone, except that
+  once the race is over, it may use the computers' signs. It never uses another person's.
 - Taking letters back is the same event however many are taken, even none, and nobody else is told
   of that event.
 
 That the events themselves, such as whose turn comes next, give nothing away is only tested, by
 playing each step of a race again with other secrets. Nothing checks how long a reply takes. The
-random numbers aren't cryptographic, and whoever knows the seed can work out the routes.
+random numbers aren't cryptographic, and whoever knows the seed can work out the routes. A
+computer's sign follows from its name and the map, so whoever has this code can work that out too.
 
 The proofs would allow a race that stalls, so it's only tested that the cars do leave and the race
 moves on. Also only tested: that routes follow the roads, that drivers state their true seats and
