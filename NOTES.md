@@ -2,10 +2,10 @@
 
 ## Open questions
 
-- **What does `invite hard` get during a race?** Here it gets "invite whom?", since a line is read
-  before its room is asked. The alternative is "a race is already on".
-- **Should `invite` in a full room have words of its own?** Here it gets the same refusal as `join`,
-  though that ends by suggesting another room, and `dismiss` would be the better advice.
+- **Should racers hear a watcher?** Talk is for the people in a room, even during a race, but rule 12
+  says that nobody outside my race can have anything sent to me. Here that rule stands, so a
+  watcher's remark reaches only the watchers. To let them cheer the racers on, rule 12 would need an
+  exception for remarks.
 
 ## Rules that must always hold
 
@@ -29,6 +29,10 @@
 16. A computer hitchhiker knows nothing that I wouldn't know in its place.
 17. It can make no move that I couldn't.
 18. A race never waits for a computer.
+19. Nothing that anyone says can pass for a line from the server, or from someone else.
+20. Talk can't make me miss any of my race, or have me disconnected, unless I accept nothing that
+    I'm sent for two hours.
+21. A race goes just as it would have gone in silence.
 
 ## Other rules
 
@@ -58,16 +62,30 @@
 - Maps and routes come from the server's seed. README.md says what that means for their secrecy.
 - Leaving or losing the connection gives up the race, and any ride just asked for. Nothing is
   saved, so a restart ends every race.
-- Between races, everyone is told who comes and goes, unless 64 KiB of that news is already waiting
-  for them. They then miss some, though `who` is still right. No other notice is ever skipped.
-- A connection is closed after a line of over 256 bytes, 64 KiB of other notices that it hasn't
+- Between races, everyone is told who comes and goes. That news shares 64 KiB with remarks, and
+  whoever has that much waiting misses some of both, though `who` is still right. No other notice is
+  ever skipped.
+- A connection is closed after a line of over 1,024 bytes, 64 KiB of other notices that it hasn't
   read, two hours of silence, or two hours in which it accepts nothing that it's sent. Before
   `join`, it's closed after 5 minutes of silence, or a line that's no command.
+
+## Talk
+
+- `say WORDS` sends the line `NAME says: WORDS` to the people in the room, the speaker included.
+  During a race, a watcher's remark goes only to the watchers. Nothing is kept for those who join
+  later, and computers neither hear nor answer.
+- A remark keeps its capitals. Spaces and tabs at its ends are dropped, and each run of them inside
+  it becomes one space. What's left has to be 1 to 200 printable ASCII characters, or the speaker
+  alone is told so.
+- Talking isn't a move. It needs no turn, uses none, and doesn't lengthen a time limit.
+- Before `join`, `say` is refused as `start` is, whatever follows it.
 
 ## Computer hitchhikers
 
 - Anyone in a room may `invite` or `dismiss` one, between races. Its name is its level, a hyphen,
   and the lowest number that no computer there has. No person's name has a hyphen.
+- A bad level gets "invite whom?", even during a race. `invite` in a full room is told that it's
+  full, without the advice to try another that `join` gets.
 - A computer is a member like any other. It takes one of the six places, has its place in the order
   of joining, stays from race to race, and is told of in the same words. News of its coming and
   going may be missed, like a person's.
