@@ -472,7 +472,7 @@ test "a bad invite or dismiss is refused, and nobody else is told" with scenario
     expect send("ann", "invite easy\n") == "bob walks up.\neasy-1 walks up.\n"
     expect receive("bob") == "easy-1 walks up.\n"
     for line in ["invite\n", "invite hard\n"] {
-      expect send("ann", line) == "Sorry, invite whom? Type: invite easy, or: invite sharp\n"
+      expect send("ann", line) == "Sorry, invite whom? Type: invite easy, or: invite sharp.\n"
     }
 
     for line in ["dismiss bob\n", "dismiss easy-2\n"] {
@@ -542,7 +542,7 @@ const room_is_full = "Sorry, that room has 6 hitchhikers already. Try: join NAME
 test "a person displaces the latest computer, but only between races" with scenarios {
   with_server(() => {
     expect send("ann", "join ann\n" + "invite easy\n".repeat(6))
-      .ends_with("easy-5 walks up.\n{room_is_full}")
+      .ends_with("easy-5 walks up.\nSorry, this room has 6 hitchhikers already.\n")
     expect send("bob", "join ann\n").ends_with("someone in that room has that name.\n")
     expect send("ann", "who\n") == "By the road: ann, easy-1, easy-2, easy-3, easy-4, easy-5.\n"
 
@@ -553,6 +553,8 @@ test "a person displaces the latest computer, but only between races" with scena
     _ = send("bob", "start\n")
     _ = receive("ann")
     expect send("cy", "join cy\n").ends_with(room_is_full)
+    expect send("bob", "invite easy\n") == "Sorry, a race is already on.\n"
+    expect send("bob", "invite hard\n").starts_with("Sorry, invite whom?")
     expect receive("ann") == "" and receive("bob") == ""
   })
 }

@@ -29,6 +29,7 @@ pub type Refusal =
   | bad_numbers
   | bad_level
   | no_such_computer
+  | no_place_for_computer
 
 pub fn Refusal.explanation(self) -> Text {
   match self {
@@ -56,5 +57,6 @@ pub fn Refusal.explanation(self) -> Text {
     :bad_numbers => "give letters by the numbers under them, with spaces between"
     :bad_level => "invite whom? Type: invite easy, or: invite sharp"
     :no_such_computer => "there's no such computer hitchhiker here"
+    :no_place_for_computer => "this room has {room.max_members} hitchhikers already"
   }
 }

@@ -158,7 +158,7 @@ pub fn Room.obey(edit self, name: Str, command: RoomCommand, now: MonotonicTime)
 
 fn Room.invite(edit self, level: Level) -> List<Notice> fails Refusal {
   if @race is not none { fail Refusal.race_under_way }
-  if @members.size >= max_members { fail Refusal.room_full }
+  if @members.size >= max_members { fail Refusal.no_place_for_computer }
   var number = 1
   while @computers.any((name, _) => name.ends_with("-{number}")) { number += 1 }
   name = "{level.name}-{number}"

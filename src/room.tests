@@ -113,7 +113,7 @@ test "people and computers come and go as they would on a plain list" (seed: u64
       _ = room.obey(name, :dismiss(guest), now)
       model.retain(each => each != guest)
     } else if model.size == 6 {
-      expect room.obey(name, :invite(level), now) fails :room_full
+      expect room.obey(name, :invite(level), now) fails :no_place_for_computer
     } else {
       _ = room.obey(name, :invite(level), now)
       free = [1, 2, 3, 4, 5].filter(n => not model.any(each => each.cut('-').1 == "{n}"))

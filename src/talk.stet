@@ -99,10 +99,7 @@ fn serve_member(edit connection: listener.Connection, member: Member) {
   }
 }
 
-fn apology(reason: Refusal) -> Text {
-  full_stop = if reason is :bad_level { "" } else { "." }  // It ends as the offer of company does.
-  "Sorry, {reason.explanation()}{full_stop}\n"
-}
+fn apology(reason: Refusal) -> Text { "Sorry, {reason.explanation()}.\n" }
 
 // The listener calls this whenever a connection ends, unless handle_connection returned normally.
 pub fn send_goodbye(socket: net.Conn, reason: listener.EndReason) {
