@@ -41,7 +41,19 @@ test "nonsense closes a stranger's connection, but not a player's" with scenario
     expect write_bytes("stranger", "EHLO there\njoin eve\n", 1s).is_closed()
     expect send("ann", "join ann\n").contains("By the road: ann.\n")
     expect not write_bytes("ann", "thumb\n", 1s).is_closed()
-    expect send("ann", "x".repeat(300)) == "Sorry, that line is too long.\n"
+    expect send("ann", "x".repeat(1100)) == "Sorry, that line is too long.\n"
+  })
+}
+
+test "a line may have 1,024 bytes, apart from its ending" with scenarios {
+  ending = each("\n", "\r\n")
+  with_server(() => {
+    expect send("ann", "join ann".pad_end(1024) + ending).contains("Welcome, ann.")
+    expect send("ann", "who".pad_end(1024) + ending) == "By the road: ann.\n"
+    for name in ["ann", "stranger"] {
+      reply = write_bytes(name, "who".pad_end(1025) + ending, 1s)
+      expect reply.is_closed() and reply.bytes().ends_with("Sorry, that line is too long.\n")
+    }
   })
 }
 

@@ -8,7 +8,7 @@ import ./command
 import ./hub { Player, Shared }
 import ./refusal { Refusal }
 
-const max_line_size = 256
+const max_line_size = 1024
 const member_idle_timeout = 2h  // long enough to watch the slowest race in silence
 const greeting = "ANYWHERE WILL DO, a word race to the coast.\nType: join NAME [ROOM], or: help\n"
 const farewell = "Safe travels.\n"
