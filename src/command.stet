@@ -1,4 +1,4 @@
-// Reads the lines that players type. Case doesn't matter.
+// Reads the lines that players type. Case doesn't matter, except that a remark keeps its own.
 import ./computer { Level }
 import ./race { Move }
 import ./refusal { Refusal }
@@ -8,7 +8,15 @@ pub const max_name_size = 12
 const default_room = "layby"
 
 pub type Command = join(name: Text, room: Text) | help | quit | in_room(RoomCommand)
-pub type RoomCommand = invite(Level) | dismiss(name: Text) | start | play(Move) | look(Topic)
+
+pub type RoomCommand =
+  | invite(Level)
+  | dismiss(name: Text)
+  | start
+  | play(Move)
+  | look(Topic)
+  | say(typed: Text)
+
 pub type Topic = map | sign | cars | who
 
 pub const help_text = """
@@ -20,6 +28,7 @@ pub const help_text = """
   When someone reaches the coast, or after {race.last_round} rounds, the nearest to it wins.
 
     join NAME [ROOM]  meet the others in a room
+    say WORDS         talk to the room, though racers can't hear those who watch
     invite LEVEL      add a computer hitchhiker: invite easy, or: invite sharp
     dismiss NAME      send a computer hitchhiker away
     start             begin a race for everyone in the room
@@ -39,7 +48,8 @@ pub const help_text = """
   """
 
 pub fn parse(line: [u8]) -> Command fails Refusal {
-  text = line.utf8_lossy().lower_ascii()
+  typed = line.utf8_lossy()
+  text = typed.lower_ascii()
   match text.words().list() {
     ["join", name] => :join(parse_name(name), default_room)
     ["join", name, room] => :join(parse_name(name), parse_name(room))
@@ -49,6 +59,7 @@ pub fn parse(line: [u8]) -> Command fails Refusal {
     ["invite", word] if Level.from_name(word) is some(level) => :in_room(:invite(level))
     ["invite", ..] => fail Refusal.bad_level
     ["dismiss", name] => :in_room(:dismiss(name))
+    ["say", ..] => :in_room(:say(typed.trim_start()["say".size..]))
     ["start"] => :in_room(:start)
     [word] if Topic.from_name(word) is some(topic) => :in_room(:look(topic))
     words => :in_room(:play(parse_move(words)))
@@ -92,6 +103,8 @@ expect parse("Invite EASY") == :in_room(:invite(:easy))
 expect parse(each("invite", "invite hard", "invite easy easy")) fails :bad_level
 expect parse("dismiss Easy-1") == :in_room(:dismiss("easy-1"))
 expect parse(each("dismiss", "dismiss easy 1")) fails :unknown_command
+expect parse(" \tSay  Hi\r") == :in_room(:say("  Hi\r"))
+expect parse(each("sayhi", "says hi")) fails :unknown_command
 expect parse("write Sal ore") == :in_room(:play(:write("SALORE")))
 expect parse("show 1 3 14") == :in_room(:play(:show_places([0, 2, 13])))
 expect parse("Keep") == :in_room(:play(:take_back([])))

@@ -690,3 +690,165 @@ test "inviting and dismissing computers can't throw anyone out" with scenarios {
     expect send("ann", "ready\n") == "ann is ready.\n"
   })
 }
+
+test "a remark reaches the speaker's room, and isn't kept" with scenarios {
+  with_server(() => {
+    for name in ["ann", "bob"] { _ = send(name, "join {name} diner\n") }
+    _ = send("cy", "join cy layby\n")
+    _ = receive("ann")
+    expect send("ann", "say Ready when YOU are!\n") == "ann says: Ready when YOU are!\n"
+    expect receive("bob") == "ann says: Ready when YOU are!\n"
+    expect receive("cy") == ""
+    expect send("dee", "join dee diner\n").ends_with(
+      "help\nWelcome, dee. By the road: ann, bob, dee.\nOnce everyone is here, type: start\n"
+    )
+  })
+}
+
+fn ann_and_bob_join() {
+  for name in ["ann", "bob"] { _ = send(name, "join {name}\n") }
+  _ = receive("ann")
+}
+
+test "a remark is tidied, and never taken for a command" with scenarios {
+  with_server(() => {
+    ann_and_bob_join()
+    _ = send("ann", "SAY   well,\t maybe  \r\n")
+    expect receive("bob") == "ann says: well, maybe\n"
+    for words in ["quit", "/ HTTP/1.1", "bob says: hi", "x".repeat(200)] {
+      expect not write_bytes("ann", "say {words}\n", 1s).is_closed()
+      expect receive("bob") == "ann says: {words}\n"
+    }
+  })
+}
+
+test "only the speaker learns of a bad remark, and only an overlong line ends their connection"
+    with scenarios {
+  with_server(() => {
+    ann_and_bob_join()
+    for rest in [
+      "",
+      " café",
+      " " + "x".repeat(201),
+      " " + "x".repeat(1000),
+      " \u{1b}[2Khi",
+      " hi\rbob wins!",
+      "\rhi",
+      " hi\r\r",
+    ] {
+      expect send("ann", "say{rest}\n")
+        == "Sorry, say 1 to 200 plain letters, digits or punctuation marks.\n"
+    }
+
+    expect write_bytes("ann", concat(["say hi", [0x9b], "\n"]), 1s)
+      .bytes()
+      .starts_with("Sorry, say")
+    expect receive("bob") == ""
+    expect write_bytes("ann", "x".repeat(1100) + "\n", 1s).is_closed()
+  })
+}
+
+// It's ann's turn in the first round, cy is watching, and all three have read everything.
+fn cy_watches_ann_and_bob() {
+  ann_and_bob_join()
+  _ = send("ann", "start\nwrite smalrtoernsea\nready\n")
+  _ = send("bob", "ready\n")
+  _ = send("cy", "join cy\n")
+  _ = receive("ann")
+}
+
+test "talking needs no turn and uses none, and watchers hear it" with scenarios {
+  with_server(() => {
+    cy_watches_ann_and_bob()
+    both = "bob says: go on\nann says: thinking\n"
+    expect send("bob", "say go on\n") == "bob says: go on\n"
+    expect send("ann", "say thinking\n") == both
+    expect receive("bob") == "ann says: thinking\n" and receive("cy") == both
+    expect send("ann", "who\n").ends_with("Yet to act: ann, bob.\n")
+
+    _ = send("ann", "show alton\n")
+    for report in [send("bob", "pass\n"), receive("ann"), receive("cy")] {
+      expect report.contains("\nann rides the blue camper to ALTON.\n")
+    }
+  })
+}
+
+test "only watchers hear a watcher, until the race is over" with scenarios {
+  with_server(() => {
+    cy_watches_ann_and_bob()
+    _ = send("dee", "join dee\n")
+    expect send("cy", "say show ALTON\n") == "cy says: show ALTON\n"
+    expect receive("dee") == "cy says: show ALTON\n"
+    expect receive("ann") == "" and receive("bob") == ""
+
+    wait(20m)
+    _ = send("cy", "say rematch?\n")
+    heard = receive("ann")
+    expect heard.ends_with("type: start\ncy says: rematch?\n") and heard.count(" says: ") == 1
+  })
+}
+
+test "talking doesn't lengthen a turn" with scenarios {
+  with_server(() => {
+    cy_watches_ann_and_bob()
+    wait(50s)
+    _ = send("ann", "say one moment\n")
+    wait(8s)
+    expect receive("bob") == "ann says: one moment\n"
+    wait(3s)
+    for name in ["ann", "bob"] { expect receive(name).starts_with("ann ran out of time.\n") }
+  })
+}
+
+test "a stranger can't talk, and computers don't answer" with scenarios {
+  with_server(() => {
+    expect send("ann", "help\n").contains("\n  say WORDS  ")
+    for line in ["say hello\n", "say\n", "say café\n"] {
+      expect send("ann", line) == "Sorry, you haven't joined yet. Type: join NAME [ROOM].\n"
+    }
+
+    expect send("ann", "join ann\n" + "invite easy\n".repeat(5)).ends_with("easy-5 walks up.\n")
+    expect send("ann", "invite easy\n") == "Sorry, this room has 6 hitchhikers already.\n"
+    expect send("ann", "invite hard\n")
+      == "Sorry, invite whom? Type: invite easy, or: invite sharp.\n"
+    expect send("ann", "say hello\n") == "ann says: hello\n"
+  })
+}
+
+test "when everyone talks at once, they all hear the same, in the order it was said"
+    with scenarios {
+  with_server(() => {
+    for i in 0..4 { _ = send("p{i}", "join p{i}\n") }
+    for i in 0..4 { _ = receive("p{i}") }
+    heard = simulate(only: [], () => tasks.map_index(4, i => send("p{i}", "say 1\nsay 2\nsay 3\n")))
+    whole = List.filled_by(4, i => heard[i] + receive("p{i}"))
+    for i in 0..4 {
+      expect whole[i] == whole[0]
+      expect whole[0].lines().filter_map(line => line.strip_prefix("p{i} says: "))
+        == ["1", "2", "3"]
+    }
+  })
+}
+
+const long_remark = "x".repeat(200)
+
+// bob makes 210 KB of remarks, which fills the socket and the outbox of anyone who isn't reading.
+fn bob_talks_and_talks() {
+  for _ in 0..4 {
+    expect send("bob", "say {long_remark}\n".repeat(250)).count("bob says: {long_remark}\n") == 250
+  }
+}
+
+test "someone who stops reading misses remarks, but not their race" with scenarios {
+  with_server(() => {
+    ann_and_bob_join()
+    bob_talks_and_talks()
+    opening = send("bob", "start\n")
+    bob_talks_and_talks()
+
+    backlog = receive("ann")
+    expect backlog.replace("bob says: {long_remark}\n", "") == opening
+    expect opening.contains("== Write your signs ==") and 300 < backlog.count(" says: ") < 1000
+    expect send("ann", "ready\n") == "ann is ready.\n"
+  })
+}

@@ -1,6 +1,7 @@
 // Each reason to refuse a player's command, and how it's explained to them.
 import ./command
 import ./race
+import ./remark
 import ./room
 import ./sign
 
@@ -30,6 +31,7 @@ pub type Refusal =
   | bad_level
   | no_such_computer
   | no_place_for_computer
+  | bad_remark
 
 pub fn Refusal.explanation(self) -> Text {
   match self {
@@ -58,5 +60,6 @@ pub fn Refusal.explanation(self) -> Text {
     :bad_level => "invite whom? Type: invite easy, or: invite sharp"
     :no_such_computer => "there's no such computer hitchhiker here"
     :no_place_for_computer => "this room has {room.max_members} hitchhikers already"
+    :bad_remark => "say 1 to {remark.max_size} plain letters, digits or punctuation marks"
   }
 }

@@ -6,11 +6,13 @@ import ./computer { Level }
 import ./narration { OpenSign }
 import ./race { Event, Move, Race }
 import ./refusal { Refusal }
+import ./remark { Remark }
 
 pub const max_members = 6
 
-// Lines for one person in the room, without the last line's ending. Chatter is news of who comes
-// and goes between races. A stranger can cause any amount of it, so a slow reader may miss some.
+// Lines for one person in the room, without the last line's ending. Chatter is remarks, and news of
+// who comes and goes between races. Anyone can cause any amount of it, so a slow reader may miss
+// some.
 pub data Notice { to: Text, text: Text, is_chatter: Bool = false }
 
 pub type Room {
@@ -41,7 +43,7 @@ spec fn Room.waits_for_a_computer(self) -> Bool {
 }
 
 // Whether a race is on, and `name` isn't in it. Such a person can come, go and type without limit,
-// so if others were told of it, they could fill a racer's outbox and have them disconnected.
+// and the racers are told none of it.
 spec fn Room.is_racing_without(self, name: Str) -> Bool {
   @race is some(race) and race.view(name).own is none
 }
@@ -121,7 +123,9 @@ fn Room.send_home(edit self, name: Str) -> List<Notice> {
 pub fn Room.obey(edit self, name: Str, command: RoomCommand, now: MonotonicTime) -> List<Notice>
     fails Refusal {
   claim if succeeds and (old self).is_racing_without(name) {
-    every notice in result { notice.to == name }
+    every notice in result {
+      notice.to == name or (command is :say(_) and (old self).is_racing_without(notice.to))
+    }
   }
 
   // Computers come and go only between races, and that's chatter.
@@ -136,6 +140,7 @@ pub fn Room.obey(edit self, name: Str, command: RoomCommand, now: MonotonicTime)
 
   match command {
     :look(topic) => [Notice { to: name, text: @look(name, topic) }]
+    :say(typed) => @pass_on(name, remark.parse(typed))
     :invite(level) => @invite(level)
     :dismiss(guest) => {
       if @race is not none { fail Refusal.race_under_way }
@@ -154,6 +159,16 @@ pub fn Room.obey(edit self, name: Str, command: RoomCommand, now: MonotonicTime)
       @carry_on(events, now)
     }
   }
+}
+
+// Nobody outside a race can have anything sent to those in it, so only watchers hear a watcher.
+fn Room.pass_on(self, speaker: Str, words: Remark) -> List<Notice> {
+  var listeners = @people()
+  if @race is some(race) and race.view(speaker).own is none {
+    listeners.retain(listener => race.view(listener).own is none)
+  }
+
+  listeners.map(to => Notice { to, text: "{speaker} says: {words}", is_chatter: true })
 }
 
 fn Room.invite(edit self, level: Level) -> List<Notice> fails Refusal {

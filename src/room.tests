@@ -322,3 +322,23 @@ test "whenever the last racer who's a person leaves, a watcher gets the rest at 
     == room.members[..4].join(" ")
   expect rest.size < 32 << 10  // A watcher may fall twice as far behind.
 }
+
+test "a race goes just as it would have in silence" (seed: u64) {
+  var room = Room(seed), rng = random.stream(seed, 1)
+  for player in 0..3 { _ = room.join("p{player}") }
+  _ = room.obey("p0", :invite(:easy), Clock.monotonic())
+  _ = room.obey("p0", :start, Clock.monotonic())
+  _ = room.join("watcher")
+  var silent = copy room
+  while copy room.race is some(race) {
+    people = room.people()
+    speaker = people[rng.below(people.size)]
+    racers = race.view("").positions.map(position => position.name)
+    expect room.obey(speaker, :say("pass"), Clock.monotonic() + 10s).map(notice => notice.to)
+      == people.filter(person => racers.has(speaker) or not racers.has(person))
+
+    action = random_action(room, race, edit rng)
+    expect room.sent_to(speaker, action) == silent.sent_to(speaker, action)
+    expect room.deadline == silent.deadline
+  }
+}
