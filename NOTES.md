@@ -78,6 +78,8 @@
   it becomes one space. What's left has to be 1 to 200 printable ASCII characters, or the speaker
   alone is told so.
 - Talking isn't a move. It needs no turn, uses none, and doesn't lengthen a time limit.
+- What I type counts at once, even while talk has filled my socket. Once 32 KiB of replies to it are
+  waiting, the rest waits until I read.
 - Before `join`, `say` is refused as `start` is, whatever follows it.
 
 ## Computer hitchhikers

@@ -125,7 +125,11 @@ fn Hub.hurry(edit self, edit tx: Tx, room_name: Str) {
   @deliver(edit tx, room_name, notices)
 }
 
-pub fn Hub.has_output(self, player: Player) -> Bool { @outboxes.at(player).text != "" }
+pub fn Hub.tell(edit self, edit tx: Tx, player: Player, text: Str) {
+  @deliver(edit tx, player.room, [Notice { to: player.name, text }])
+}
+
+pub fn Hub.outbox_size(self, player: Player) -> Size { @outboxes.at(player).text.size }
 
 pub fn Hub.take_outbox(edit self, player: Player) -> Outbox {
   replace(edit @outboxes.at_to_edit(player), Outbox {})

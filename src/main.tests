@@ -1,6 +1,8 @@
 // These tests run the real main on a simulated network and clock.
+import net
 import tasks
 import server/scenarios { checkpoint, close, send_sigterm, wait, write_bytes }
+import ./command
 
 fn with_server(scenario: fn()) {
   scenarios.run(main, settings: ["--listen", "127.0.0.1:8090", "--seed", "7"], scenario)
@@ -850,5 +852,94 @@ test "someone who stops reading misses remarks, but not their race" with scenari
     expect backlog.replace("bob says: {long_remark}\n", "") == opening
     expect opening.contains("== Write your signs ==") and 300 < backlog.count(" says: ") < 1000
     expect send("ann", "ready\n") == "ann is ready.\n"
+  })
+}
+
+// Unlike a named connection, this one can type without reading.
+fn connect_as_ann() -> net.Conn {
+  socket = net.connect("127.0.0.1", 8090)
+  socket.add("join ann\n")
+  wait(1s)
+  socket
+}
+
+// Reads until nothing has arrived for a second.
+fn catch_up(socket: net.Conn) -> Text {
+  var bytes = List<u8>()
+  while tasks.limit_waits(1s, () => Net.read(socket, edit bytes, 1 << 16)) is :ok(_) {}
+  bytes.utf8_lossy()
+}
+
+// ann types these lines and reads nothing, and bob answers with his. Returns all that each is sent,
+// without the remarks.
+fn race_without_reading(script: [(Str, Str)], is_noisy: Bool) -> (Text, Text) {
+  var ann_heard = "", bob_heard = ""
+  with_server(() => {
+    ann = connect_as_ann()
+    _ = send("bob", "join bob\n")
+    for (hers, his) in script {
+      if is_noisy { bob_talks_and_talks() }
+      ann.add(hers)
+      wait(1s)
+      bob_heard.add(send("bob", his))
+    }
+
+    ann_heard = catch_up(ann)
+  })
+
+  (without_remarks(ann_heard), without_remarks(bob_heard))
+}
+
+fn without_remarks(text: Str) -> Text {
+  text.replace("bob says: {long_remark}\n", "").replace("ann says: hush\n", "")
+}
+
+test "a race goes as it would in silence, even when talk has filled a player's socket"
+    with scenarios {
+  script: List<(Str, Str)> = [
+    ("start\nsay hush\nwrite smalrtoernsea\nhelp\nrea", "ready\n"),
+    ("dy\nwho\nthumb\nmap\nshow alton\n", "pass\n"),
+    ("back 2\nquit\n", "who\n"),
+  ]
+  (ann_heard, bob_heard) = race_without_reading(script, is_noisy: true)
+  expect bob_heard.contains("\nann rides the blue camper to ALTON.\n")
+  expect bob_heard.contains("\nann has gone home.\n") and ann_heard.ends_with("\nSafe travels.\n")
+  expect (ann_heard, bob_heard) == race_without_reading(script, is_noisy: false)
+}
+
+test "whoever types far ahead of their reading gets every reply, however their input ends"
+    with scenarios {
+  (ending, last_words) = each(
+    ("quit\n", "Safe travels.\n"),
+    ("x".repeat(1100) + "\n", "Sorry, that line is too long.\n"),
+    ("", ""),
+  )
+  count = each(60, 250)  // Either fills the socket, and the larger would overflow an outbox too.
+  with_server(() => {
+    ann = connect_as_ann()
+    _ = catch_up(ann)
+    ann.add("help\nsay {long_remark}\n".repeat(count) + ending)
+    Net.shutdown(ann)
+    wait(1m)
+    expect catch_up(ann)
+      == "{command.help_text}ann says: {long_remark}\n".repeat(count) + last_words
+  })
+}
+
+test "with a socket full of talk, I stay for as long as I accept some every two hours"
+    with scenarios {
+  with_server(() => {
+    ann = connect_as_ann()
+    _ = send("bob", "join bob\n")
+    for accepts in [true, true, false] {
+      bob_talks_and_talks()
+      wait(110m)
+      ann.add("who\n")
+      expect send("bob", "who\n") == "By the road: ann, bob.\n"
+      if accepts { _ = ann.next() }
+    }
+
+    wait(11m)
+    expect receive("bob") == "ann has gone home.\n"
   })
 }

@@ -5,10 +5,15 @@ import tasks
 import server/config
 import server/listener
 import ./command
-import ./hub { Player, Shared }
+import ./hub { Outbox, Player, Shared }
 import ./refusal { Refusal }
+import ./sender { Sender }
 
 const max_line_size = 1024
+
+// While a player's socket is full, their lines are answered until the replies come to this much.
+// The rest then wait, so that typing ahead can't overflow the player's own outbox.
+const max_replies_size = hub.max_outbox_size / 2
 const member_idle_timeout = 2h  // long enough to watch the slowest race in silence
 const greeting = "ANYWHERE WILL DO, a word race to the coast.\nType: join NAME [ROOM], or: help\n"
 const farewell = "Safe travels.\n"
@@ -20,6 +25,8 @@ pub const options: listener.Options = listener.Options {
   memory_per_connection: 2 * (hub.max_outbox_size + hub.max_chatter_size),
   limits: tasks.Limits { cpu: :per_slice(10s), memory: 4 << 20 },
 }
+
+type Outcome = stay | quit
 
 // However the connection ends, its Member is dropped, which takes the player out of their room.
 unique type Member { player: Player } cleanup leave(player)
@@ -41,7 +48,9 @@ pub fn handle_connection(edit connection: listener.Connection) {
 
   // A stranger can fill the socket with chatter, so a full one is no worse than silence.
   connection.write_timeout = member_idle_timeout
-  serve_member(edit connection, member)
+  connection.flush()  // A Sender would overtake anything that the connection has held back.
+  last_words = serve_member(edit connection, take member)
+  connection.send(last_words)
 }
 
 // Reads lines until the client has joined a room. Returns none if the connection should end.
@@ -71,32 +80,67 @@ fn admit(edit connection: listener.Connection) -> Member? {
   }
 }
 
-fn serve_member(edit connection: listener.Connection, member: Member) {
+// Returns the last that the player is to be sent. They leave their room without waiting for that.
+fn serve_member(edit connection: listener.Connection, take member: Member) -> List<u8> {
   player = member.player
+  var sender = Sender(patience: member_idle_timeout)
+  var replies_size = 0  // how much the player's own lines have added to their outbox
   loop {
-    outbox = shared_state.change(Shared, (state, _) => state.take_outbox(player))
-    connection.send(outbox.text)
-    if outbox.is_last { return }
+    if not sender.is_stalled() {
+      outbox = take_outbox(player)
+      sender.add(outbox.text)
+      if outbox.is_last { return sender.unsent }
+      replies_size = 0
+    }
+
+    if replies_size < max_replies_size {
+      sender.send_until_line(edit connection, max_line_size)
+    } else {
+      sender.send_all(connection)
+    }
+
+    if replies_size > 0 and not sender.is_stalled() { continue }  // There's room for them now.
 
     connection.mark_idle()
-    line = connection.read_line_or(
-      max_line_size,
-      player.notify(),
-      () => shared_state.read(Shared, state => state.has_output(player)),
-    ) else continue
-    if line.trim().is_empty() { continue }
-    {
-      match command.parse(line) {
-        :join(_, _) => fail Refusal.already_joined
-        :in_room(order) =>
-          shared_state.change(Shared, (state, tx) => state.obey(edit tx, player, order))
-        :help => connection.send(command.help_text)
-        :quit => return connection.send(farewell)
-      }
-    } catch Refusal(reason) {
-      connection.send(apology(reason))
+    line = connection.read_line_or(max_line_size, player.notify(), () => outbox_size(player) > 0)
+      else continue
+    size_before = outbox_size(player)
+    if answer(player, line) is :quit {
+      return concat([sender.unsent, take_outbox(player).text, farewell])
     }
+
+    replies_size += outbox_size(player) - size_before
   }
+}
+
+// Any reply goes to the player's outbox, behind what's already waiting there.
+fn answer(player: Player, line: [u8]) -> Outcome {
+  if line.trim().is_empty() { return :stay }
+  {
+    match command.parse(line) {
+      :join(_, _) => fail Refusal.already_joined
+      :in_room(order) =>
+        shared_state.change(Shared, (state, tx) => state.obey(edit tx, player, order))
+      :help => reply(player, command.help_text)
+      :quit => return :quit
+    }
+  } catch Refusal(reason) {
+    reply(player, apology(reason))
+  }
+
+  :stay
+}
+
+fn reply(player: Player, lines: Str) {
+  shared_state.change(Shared, (state, tx) => state.tell(edit tx, player, lines.trim_suffix("\n")))
+}
+
+fn take_outbox(player: Player) -> Outbox {
+  shared_state.change(Shared, (state, _) => state.take_outbox(player))
+}
+
+fn outbox_size(player: Player) -> Size {
+  shared_state.read(Shared, state => state.outbox_size(player))
 }
 
 fn apology(reason: Refusal) -> Text { "Sorry, {reason.explanation()}.\n" }
