@@ -99,6 +99,14 @@ pub fn Hub.leave(edit self, edit tx: Tx, player: Player) {
 pub fn Hub.obey(edit self, edit tx: Tx, player: Player, command: RoomCommand) fails Refusal {
   claim if command is :invite(_) | :dismiss(_) { @keeps_leeway(old self, player) }
 
+  // Talk brings nobody nearer to being disconnected, not even the speaker, and stays in its room.
+  claim if command is :say(_) {
+    every anyone: Player {
+      @outboxes.get(anyone)?.leeway() == (old @outboxes).get(anyone)?.leeway()
+        and (anyone.room == player.room or @outboxes.get(anyone) == (old @outboxes).get(anyone))
+    }
+  }
+
   notices = @rooms.at_to_edit(player.room).obey(player.name, command, Clock.monotonic())
   @deliver(edit tx, player.room, notices)
 }
@@ -126,6 +134,8 @@ fn Hub.hurry(edit self, edit tx: Tx, room_name: Str) {
 }
 
 pub fn Hub.tell(edit self, edit tx: Tx, player: Player, text: Str) {
+  claim @keeps_leeway(old self, player)
+
   @deliver(edit tx, player.room, [Notice { to: player.name, text }])
 }
 
@@ -140,6 +150,10 @@ fn Hub.deliver(edit self, edit tx: Tx, room_name: Str, notices: [Notice]) {
     (player.room == room_name
         and any notice in notices { notice.to == player.name and not notice.is_chatter })
       or @outboxes.get(player)?.leeway() == (old @outboxes).get(player)?.leeway()
+  }
+
+  claim every player: Player {
+    player.room == room_name or @outboxes.get(player) == (old @outboxes).get(player)
   }
 
   for notice in notices {

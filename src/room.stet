@@ -52,6 +52,13 @@ pub spec fn Room.has_racer(self, name: Str) -> Bool {
   @race is some(race) and race.view(name).own is not none
 }
 
+// Whether the text names its speaker first, and then has nothing that could begin another line or
+// rub that name out.
+spec fn is_plain_line_from(speaker: Str, text: Str) -> Bool {
+  text.bytes.starts_with(speaker.bytes + " says: ".bytes)
+    and every at in speaker.size..text.size { 32 <= text[at] <= 126 }
+}
+
 pub fn Room.join(edit self, name: Str) -> List<Notice> fails Refusal {
   claim if succeeds and old @race is not none {
     every notice in result { notice.to == name }
@@ -133,6 +140,12 @@ pub fn Room.obey(edit self, name: Str, command: RoomCommand, now: MonotonicTime)
     old @race is none and every notice in result { notice.is_chatter }
   }
 
+  // Talk changes nothing here, not even a deadline, and a slow reader may miss it.
+  claim if command is :say(_) { identical(self, old self) }
+  claim if succeeds and command is :say(_) {
+    every notice in result { notice.is_chatter and is_plain_line_from(name, notice.text) }
+  }
+
   // Only whoever looks is told what they see.
   claim if command is :look(topic) and succeeds {
     result is [notice] and notice.to == name and notice.text == (old self).look(name, topic)
@@ -163,6 +176,13 @@ pub fn Room.obey(edit self, name: Str, command: RoomCommand, now: MonotonicTime)
 
 // Nobody outside a race can have anything sent to those in it, so only watchers hear a watcher.
 fn Room.pass_on(self, speaker: Str, words: Remark) -> List<Notice> {
+  claim every person: Text {
+    (any notice in result { notice.to == person })
+      == (@members.has(person)
+        and not @computers.has(person)
+        and not (@is_racing_without(speaker) and @has_racer(person)))
+  }
+
   var listeners = @people()
   if @race is some(race) and race.view(speaker).own is none {
     listeners.retain(listener => race.view(listener).own is none)
