@@ -6,6 +6,11 @@
   says that nobody outside my race can have anything sent to me. Here that rule stands, so a
   watcher's remark reaches only the watchers. To let them cheer the racers on, rule 12 would need an
   exception for remarks.
+- **Should there be a limit on how fast someone may talk?** Here there's none. No notice of a race
+  is skipped, but it waits behind the remarks that are already on their way, which came to about
+  400 KB in a flood. On a very slow link, that could take up a turn. Those remarks also fill network
+  buffers that could have held other notices, so someone who reads nothing through several races
+  reaches their 64 KiB of those sooner. Both fall short of rules 20 and 21, read strictly.
 
 ## Rules that must always hold
 

@@ -44,6 +44,16 @@ Type `back 2` to take the M back, or `keep` to take nothing.
 
 Friends who want a race of their own each type `join NAME ROOM`, with the same room.
 
+## Talking
+
+Type `say WORDS` to talk to the people in your room, between races or during one. A remark has up
+to 200 plain letters, digits or punctuation marks, and you get it too:
+
+    ann says: Ready when YOU are!
+
+Talking needs no turn, uses none, and doesn't stop the clock. If you're watching a race, you hear
+the racers, but until it's over only the other watchers hear you.
+
 ## Computer hitchhikers
 
 For company, type `invite easy` or `invite sharp` between races, and `dismiss NAME` to send one
@@ -96,13 +106,26 @@ random signs in every town, and through whole races.
 **Watchers and visitors**
 
 - While a race is on, nothing that a watcher does, whether joining, leaving or typing, causes a
-  message to anyone else.
+  message to anyone else, except that their remarks reach other watchers.
 - Joining a room, leaving it when not in a race, and inviting or dismissing a computer use up none
   of the 64 KiB by which anyone else may fall behind before they're disconnected.
 - The notices that are queued for one person never exceed 128 KiB and one short line.
 
 It's only tested that someone who keeps up hears of every visit, that a racer misses nothing, and
 that a player whose socket is full of such news has two hours to start reading again.
+
+**Talk**
+
+- A remark is passed on as one line, which starts with the speaker's name and " says: ", and goes on
+  in printable ASCII alone.
+- It's addressed to exactly the people in the room, less the racers if the speaker is watching.
+  Nothing is added to what's waiting for anyone in another room.
+- Talking changes nothing about a room or its race, including whose turn it is and when it ends.
+- Remarks use up none of the 64 KiB by which anyone may fall behind before they're disconnected.
+
+It's only tested that a fair remark is accepted, how it's tidied, that a name is only letters and
+digits, and that a player's moves are still read while talk has filled their socket. A flood of talk
+can delay what a slow reader is sent, and leave less room on the network for it (see NOTES.md).
 
 **Computers**
 
