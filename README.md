@@ -70,26 +70,28 @@ about 7 ms. test/computers.stet measures all three on the built server.
 
 ## What's proved
 
-The proofs are about a race, its room and what's waiting to be sent. Reading commands, putting
-things into words and sending them to the right connection are only tested.
+The proofs are about a race, its room and the messages that are queued for each player. Reading
+commands, handing each move to the race, putting things into words and delivering them are only
+tested.
 
 **Signs**
 
 - Once the signs are written, no move changes a sign's letters or their order.
-- A move changes only the player's own sign, and only as they asked. Showing a town crosses out
-  every other letter. Taking letters back restores just those, which are three at most.
-- Each request earns one chance to take letters back, unless the race ends, and no letter comes back
-  at any other time. A fair request, for a ride or for letters, is never refused.
+- A move changes only your own sign, and only as you asked. Showing a town crosses out every other
+  letter. Taking letters back restores just those, which are three at most.
+- Each town that you show earns one chance to take letters back, unless the race ends. No letter
+  comes back at any other time.
+- On your turn, you can show any town that your sign spells. When letters are due, you can take back
+  any that are crossed out, up to three.
 - Taking letters back, even none, is refused at any other time, so doing it late can't cost a turn.
-  A pass is accepted only on the player's turn to ask. That `keep` means taking none is only tested.
-- The two lists of towns have between them every town that can be read from a sign's uncrossed
-  letters, left to right, and no other.
+  A pass is accepted only on your turn.
+- The two "Spells" lists have between them every town that can be read from your uncrossed letters,
+  left to right, and no other.
 - There's a hint for every town down the road that three letters or fewer would bring back. Each
   can be followed, works, and uses as few letters as possible.
 
-Which towns are down the road is only tested, as is that `show TOWN` keeps the leftmost letters that
-spell it. So is printing the sign, the lists and the hints, which are compared with brute force for
-random signs in every town, and through whole races.
+Only tested: which towns are down the road, that `show TOWN` keeps the leftmost letters that spell
+it, and that `keep` takes no letters back.
 
 **Rides**
 
@@ -99,33 +101,42 @@ random signs in every town, and through whole races.
   No car is given more riders than seats, and nobody is refused while a car beside them that goes
   their way has an empty seat.
 - An earlier turn has the first right to a ride: you're left behind only if every way of seating
-  you would cost someone with an earlier turn their ride. That as many ride as can is only tested.
+  you would cost someone with an earlier turn their ride.
 - Nobody ever ends up farther from the coast.
-- The winners are exactly those with the fewest miles to go. Announcing them is only tested.
+- The winners are exactly those with the fewest miles to go.
 
-**Watchers and visitors**
+Only tested: that as many ride as can, that routes follow the roads, and that drivers state their
+true seats and one true stop.
 
+**Talk and watchers**
+
+- A remark is one line of printable ASCII, which starts with the speaker's name and " says: ". A
+  terminal may still wrap a long one, so that its end looks like a line from someone else.
+- It's addressed to exactly the people in the room, less the racers if the speaker is watching.
+  Nothing is queued for anyone in another room.
+- Talking changes nothing about a room or its race, including whose turn it is and when it ends.
 - While a race is on, nothing that a watcher does, whether joining, leaving or typing, causes a
   message to anyone else, except that their remarks reach other watchers.
-- Joining a room, leaving it when not in a race, and inviting or dismissing a computer use up none
-  of the 64 KiB by which anyone else may fall behind before they're disconnected.
-- The notices that are queued for one person never exceed 128 KiB and one short line.
 
-It's only tested that someone who keeps up hears of every visit, that a racer misses nothing, and
-that a player whose socket is full of such news has two hours to start reading again.
+Only tested: that a fair remark is accepted and keeps its words, and that a name is only letters and
+digits.
 
-**Talk**
+**Slow readers**
 
-- A remark is passed on as one line, which starts with the speaker's name and " says: ", and goes on
-  in printable ASCII alone.
-- It's addressed to exactly the people in the room, less the racers if the speaker is watching.
-  Nothing is added to what's waiting for anyone in another room.
-- Talking changes nothing about a room or its race, including whose turn it is and when it ends.
-- Remarks use up none of the 64 KiB by which anyone may fall behind before they're disconnected.
+If you read too slowly, your network connection fills up, and then messages queue on the server.
+*Chatter* is remarks, and news of people and computers who come and go between races. You miss some
+once 64 KiB of it is queued. You're disconnected once 64 KiB of other messages are.
 
-It's only tested that a fair remark is accepted, how it's tidied, that a name is only letters and
-digits, and that a player's moves are still read while talk has filled their socket. A flood of talk
-can delay what a slow reader is sent, and leave less room on the network for it (see NOTES.md).
+- Remarks never count toward the 64 KiB that would disconnect you, and nor do other people's
+  arrivals, departures, invitations and dismissals between races.
+- Your queue never exceeds 128 KiB and one short line, apart from what's already being sent.
+
+**That doesn't make a flood of chatter harmless.** It fills your connection, and your race's
+messages wait behind it. At 5 KB/s you can lose a turn that way, and if you stop reading for several
+races you can be disconnected where you otherwise wouldn't be. REVIEWS.md has the cases.
+
+Only tested: that someone who keeps up misses no chatter, that nothing but chatter is skipped, and
+that your moves are still read while your connection is full.
 
 **Computers**
 
@@ -141,27 +152,27 @@ A computer's moves go through the same code as a person's, which can't tell them
 that's proved of signs and rides holds for it too. That an easy sign spells three to six towns is
 checked each time that one is written, and a test shows that every map has such a sign.
 
-It's only tested that a computer always comes up with a move that's accepted, that it takes the
-right letters back, and that maps, cars and notices are what they'd be if people had made its moves.
-So are its name, which one is displaced, and that the computers go with the last person.
+Only tested: that a computer always comes up with a move that's accepted, that it takes the right
+letters back, and that the race is what it would be if people had made its moves. So are its name,
+which one is displaced, and that the computers go with the last person.
 
 **Secrets**
 
-- A person's view of a race is the same whatever is on other people's signs, and whatever stops the
-  drivers haven't mentioned. That holds for watchers too.
-- The replies to `sign`, `map`, `cars` and `who` don't depend on those secrets, and nor does whether
-  or why a move is refused.
-- Each notice of an event is worded from that event and from its reader's view alone, except that
-  once the race is over, it may use the computers' signs. It never uses another person's.
-- Taking letters back is the same event however many are taken, even none, and nobody else is told
-  of that event.
+The secrets are other players' signs, and the stops that drivers haven't mentioned.
 
-That the events themselves, such as whose turn comes next, give nothing away is only tested, by
-playing each step of a race again with other secrets. Nothing checks how long a reply takes. The
-random numbers aren't cryptographic, and whoever knows the seed can work out the routes. A
-computer's sign follows from its name and the map, so whoever has this code can work that out too.
+- The replies to `sign`, `map`, `cars` and `who` don't depend on the secrets, and nor does whether
+  or why a move is refused. That holds for watchers too.
+- When something happens in a race, the words that you're sent depend only on what happened and on
+  what you may already see. Once the race is over, they may also show the computers' signs.
+- Your choice of letters to take back, even none, is reported to you alone.
+
+That what happens gives nothing away, as by whose turn comes next, is only tested, by playing each
+step of a race again with other secrets. Nothing checks how long a reply takes. The random numbers
+aren't cryptographic, and whoever knows the seed can work out the routes. A computer's sign follows
+from its name and the map, so whoever has this code can work that out too.
+
+**Everything else**
 
 The proofs would allow a race that stalls, so it's only tested that the cars do leave and the race
-moves on. Also only tested: that routes follow the roads, that drivers state their true seats and
-one true stop, the order of turns, when a race ends, time limits, the other rules of rooms, and
-players acting at the same time.
+moves on. Also only tested: the order of turns, when a race ends, time limits, the other rules of
+rooms, and players acting at the same time.
