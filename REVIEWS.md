@@ -69,3 +69,52 @@ I saw each of these. They look deliberate, or follow from something that is.
   does for someone who plays alone.
 - **With `--seed`, the routes aren't secret.** A second server with the same seed gave the same
   race, with its routes and the computer's sign. README.md's example has `--seed 7`.
+
+## 2027-01-08, at ebd1a93, a second look at the same code
+
+I found no new bug. The code hasn't changed, so the three above are still open, and I didn't try
+them again. Tried on the built server, with no fault found:
+
+- 16,000 races with two to five computers, against a separate referee for the signs at the finish,
+  the towns that they showed, and whether a pass was forced. Against an easy one and a person who
+  only passes, a sharp one won 99.8% of 4,000 races and reached the coast in 98.0%, much as
+  README.md says.
+- 14,935 rooms of five sharp ones, all getting ready, running out of time and leaving together. The
+  server took 344 MB, every turn ended within 64 s, and the slowest reply in another room took
+  0.24 s. Memory didn't grow over 40,000 later visits to new rooms.
+- A full server, which turned newcomers away and kept its players, even one in mid-line.
+- One client pasting 20,000 whole races, or millions of blank lines, which delayed nobody. Five
+  people pasting remarks at once, of which readers who kept up missed none.
+- 20,000 connections by twelve clients at once, sharing seven names and three rooms, typing random
+  commands, and ending with a reset, an overlong line, `quit` or a close. Nothing panicked, and no
+  name stayed taken.
+- Odd white space around a command, odd letters and numbers in `write`, `show` and `back`, lines that
+  look like HTTP or TLS, odd options, and a port in use.
+- Leaving with a ride asked for and rejoining under the same name, and a move sent in time to a
+  server that was paused until after the deadline. The move counted.
+
+Not tried: whether the time that a reply takes gives a secret away, or whether the routes can be
+worked out without the seed.
+
+### For the owner to decide
+
+I saw each of these. They look deliberate, or follow from something that is.
+
+- **One silent player makes a race take 13 minutes, and can't be removed.** ann and bob join, and
+  ann types nothing more. bob starts a race and answers each prompt at once. It took 781 s, and ann
+  was still there for the next. A second `join ann` is refused, so if her link has died unnoticed,
+  she can't have her name back until the two hours are up. Should someone who keeps running out of
+  time be dropped?
+- **A passer-by can undo a room's setup.** ann invites five sharp ones. A stranger joins, dismisses
+  the four that are left, types `start` and quits. ann is now racing alone, and `invite` is refused
+  until she has played that race out or left. Six silent connections also fill the default room, so
+  that README.md's `join ann` is refused.
+- **A computer's sign can be worked out from the map, even without `--seed`.** README.md admits it.
+  From the printed map and the name sharp-1 alone, a copy of the code gave MSALTENLMORE, which was
+  the sign at the finish. So a player can know a computer's sign, or write it as their own.
+- **Computers often have the same sign.** At least two did in 74% of races with five sharp ones,
+  44% with three sharp and two easy, and 83% with five easy ones.
+- **"Down the road" includes towns that no car can reach yet.** With seed 7 and `smalrtoernsea`, ann
+  is in NOWHERE and is offered MALTON, five roads on. Showing it costs her the round and seven
+  letters, and the hints then offer TORNE and MALEN, four roads on. The cars' lists show how many
+  stops each has, but neither `help` nor README.md says that three is always the most.
