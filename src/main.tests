@@ -943,3 +943,67 @@ test "with a socket full of talk, I stay for as long as I accept some every two 
     expect receive("bob") == "ann has gone home.\n"
   })
 }
+
+type Flood = talk | computers | visits | noisy_visits
+
+// bob or a stranger makes chatter at full speed, and bob reads all that he's sent of it.
+fn flood(kind: Flood) {
+  match kind {
+    :talk => for _ in 0..10 { _ = send("bob", "say {long_remark}\n".repeat(250)) }
+    :computers => for _ in 0..15 {
+      _ = send("bob", "invite easy\ndismiss easy-1\n".repeat(1000))
+    }
+    :visits => flood_with_visits("")
+    :noisy_visits => flood_with_visits("say {long_remark}\n")
+  }
+}
+
+fn flood_with_visits(lines: Str) {
+  for _ in 0..60 {
+    for _ in 0..200 {
+      stranger = net.connect("127.0.0.1", 8090)
+      stranger.add("join troublemaker\n{lines}quit\n")
+      _ = catch_up(stranger)
+    }
+
+    _ = receive("bob")
+  }
+}
+
+// Reads 500 bytes every tenth of a second, and returns when `wanted` was read.
+fn read_slowly(socket: net.Conn, wanted: Str) -> MonotonicTime {
+  var bytes = List<u8>()
+  while not bytes.last_items(1000).contains(wanted) {
+    _ = tasks.sleep(100ms)
+    expect Net.read(socket, edit bytes, 500) is :ok(_)
+  }
+
+  Clock.monotonic()
+}
+
+test "after a flood, a slow reader learns of her turn within five seconds" with scenarios {
+  set_time_limit(120s)
+  kind = each(Flood.all)
+  with_server(() => {
+    ann = connect_as_ann()
+    _ = send("bob", "join bob\n")
+    (prompted_at, ready_at) = tasks.all(
+      () => read_slowly(ann, "Your turn."),
+      () => {
+        if kind is not :talk { flood(kind) }
+        _ = send("bob", "start\n")
+        ann.add("write smalrtoernsea\nready\n")
+        if kind is :talk { flood(kind) }
+        now = Clock.monotonic()
+        expect send("bob", "ready\n").contains("bob is ready.\n")
+        now
+      },
+    )
+
+    expect prompted_at - ready_at <= 5s
+    ann.add("show alton\n")
+    wait(1s)
+    _ = send("bob", "pass\n")
+    expect catch_up(ann).contains("\nann rides the blue camper to ALTON.\n")
+  })
+}
