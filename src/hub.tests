@@ -62,3 +62,69 @@ test "a slow reader misses nothing but visits, and only so many are kept" {
     == quiet.text
   expect not crowded.is_last and crowded.text.size <= quiet.text.size + (64 << 10)
 }
+
+// With the longest name, this is a remark that takes the most lines and bytes to send.
+const longest_remark = "a {"x".repeat(62)} {"x".repeat(62)} {"x".repeat(62)} {"x".repeat(9)}"
+
+type Chatter = long_remark | short_remark | computer | visit | noisy_visit
+
+// Has `host` or a stranger make the chatter, and returns how many remarks and pieces of news it is.
+fn Hub.chatter(edit self, kind: Chatter, host: Player) -> Int {
+  var tx = Tx.for_test()
+  match kind {
+    :long_remark | :short_remark => {
+      @obey(edit tx, host, :say(if kind is :long_remark { longest_remark } else { "x" }))
+      1
+    }
+    :computer => {
+      @obey(edit tx, host, :invite(:easy))
+      @obey(edit tx, host, :dismiss("easy-1"))
+      2
+    }
+    :visit => {
+      @come_and_go("troublemaker", 1)
+      2
+    }
+    :noisy_visit => {
+      stranger = Player { room: "layby", name: "troublemaker" }
+      @join(edit tx, stranger)
+      @obey(edit tx, stranger, :say(longest_remark))
+      @leave(edit tx, stranger)
+      3
+    }
+  }
+}
+
+const talker = Player { room: "layby", name: "blatherskite" }
+
+type BurstSize = Int where 1 <= it <= 150
+type BurstCount = Int where 1 <= it <= 20
+type Pause = Duration where 0s <= it <= 3s
+
+// The same burst of chatter, several times over, with a pause before each.
+data Spell { kind: Chatter, is_anns: Bool, size: BurstSize, count: BurstCount, pause: Pause }
+
+test "whatever the chatter, at 5 KB a second my turn is at most five seconds' reading away" (
+  spells: [Spell; 3],
+) {
+  var state = Hub { rng: random.new(1) }, tx = Tx.for_test(), unread = 0
+  for player in [ann, talker] { state.join(edit tx, player) }
+  for spell in spells {
+    for _ in 0..spell.count {
+      _ = tasks.sleep(spell.pause)
+      unread = max(0, unread - 5 * spell.pause.ms())
+      for _ in 0..spell.size {
+        _ = state.chatter(spell.kind, if spell.is_anns { ann } else { talker })
+        unread += state.take_outbox(ann).text.size  // A socket accepts far more than she reads.
+        _ = state.take_outbox(talker)
+      }
+    }
+  }
+
+  state.obey(edit tx, talker, :start)
+  state.obey(edit tx, ann, :play(:write("SMALRTOERNSEA")))
+  for player in [ann, talker] { state.obey(edit tx, player, :play(:ready)) }
+  rest = state.take_outbox(ann).text
+  expect rest.contains("Your turn.")
+  expect unread + rest.size <= 5 * 5000
+}
