@@ -6,11 +6,6 @@
   says that nobody outside my race can have anything sent to me. Here that rule stands, so a
   watcher's remark reaches only the watchers. To let them cheer the racers on, rule 12 would need an
   exception for remarks.
-- **Should there be a limit on how fast someone may talk?** Here there's none. No notice of a race
-  is skipped, but it waits behind the remarks that are already on their way, which came to about
-  400 KB in a flood. On a very slow link, that could take up a turn. Those remarks also fill network
-  buffers that could have held other notices, so someone who reads nothing through several races
-  reaches their 64 KiB of those sooner. Both fall short of rules 20 and 21, read strictly.
 
 ## Rules that must always hold
 
@@ -38,6 +33,10 @@
 20. Talk can't make me miss any of my race, or have me disconnected, unless I accept nothing that
     I'm sent for two hours.
 21. A race goes just as it would have gone in silence.
+22. No flood of chatter costs me a turn if I read 5 KB a second. "Your turn." reaches me within 5
+    seconds, however long the flood and whoever takes part.
+23. If I keep up, I miss no ordinary chatter: 30 remarks or pieces of news at once in my room, and
+    then two a second.
 
 ## Other rules
 
@@ -67,9 +66,10 @@
 - Maps and routes come from the server's seed. README.md says what that means for their secrecy.
 - Leaving or losing the connection gives up the race, and any ride just asked for. Nothing is
   saved, so a restart ends every race.
-- Between races, everyone is told who comes and goes. That news shares 64 KiB with remarks, and
-  whoever has that much waiting misses some of both, though `who` is still right. No other notice is
-  ever skipped.
+- Between races, everyone is told who comes and goes. That news and remarks are *chatter*. Each
+  person is sent up to 12 KiB of it at once and then 1 KiB a second, and has at most 64 KiB waiting.
+  They miss the rest without being told, even if it's their own, though `who` is still right.
+- No other notice is ever skipped. A racer's leaving is part of the race, and isn't chatter.
 - A connection is closed after a line of over 1,024 bytes, 64 KiB of other notices that it hasn't
   read, two hours of silence, or two hours in which it accepts nothing that it's sent. Before
   `join`, it's closed after 5 minutes of silence, or a line that's no command.

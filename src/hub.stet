@@ -1,6 +1,7 @@
 // The state that all connections share: the rooms, and what each player has yet to be sent.
 // A change runs on a draft, so one that's refused or panics leaves everything as it was.
 import random { Rng }
+import rate_limit { Bucket, BucketLimit }
 import shared_state { SharedState, Table, Tx, Visitor }
 import tasks
 import ./command { RoomCommand }
@@ -10,6 +11,13 @@ import ./room { Notice, Room }
 // Chatter is counted apart from all other notices, so that it never takes up their room.
 pub const max_outbox_size = 64 << 10   // A player who falls further behind is disconnected.
 pub const max_chatter_size = 64 << 10  // A player who falls further behind misses some.
+
+// How many bytes of chatter one player may be sent. Nothing can overtake what's already in their
+// socket, and we can't tell how much of that they've read, so everyone is taken for a slow reader.
+// At 5 KB a second, a whole burst takes 2.5 s. Ordinary chatter has to fit: 30 remarks at once and
+// then two a second, at up to 340 bytes each.
+const chatter_pace = BucketLimit { burst: 12 << 10, n: 1 << 10, per: 1s }
+
 const too_slow = "Sorry, you fell too far behind.\n"
 const output_added = tasks.Notify.new()
 
@@ -59,11 +67,13 @@ pub type Hub {
   rng: Rng,
   rooms: Table<Text, Room> = Table(),
   outboxes: Table<Player, Outbox> = Table(),
+  chatter_allowances: Table<Player, Bucket> = Table(),
 }
 
 fn Hub.visit_tables(edit self, edit visitor: Visitor) {
   @rooms.visit(edit visitor)
   @outboxes.visit(edit visitor)
+  @chatter_allowances.visit(edit visitor)
 }
 
 pub fn new(seed: u64) -> SharedState<Hub> {
@@ -83,6 +93,7 @@ pub fn Hub.join(edit self, edit tx: Tx, player: Player) fails Refusal {
   if not @rooms.has(player.room) { @rooms.put(player.room, Room(@rng.next())) }
   notices = @rooms.at_to_edit(player.room).join(player.name)
   @outboxes.put(player, Outbox {})
+  @chatter_allowances.put(player, Bucket.full(chatter_pace, Clock.monotonic()))
   @deliver(edit tx, player.room, notices)
 }
 
@@ -91,6 +102,7 @@ pub fn Hub.leave(edit self, edit tx: Tx, player: Player) {
   claim (old @rooms).at(player.room).has_racer(player.name) or @keeps_leeway(old self, player)
 
   @outboxes.remove(player)
+  @chatter_allowances.remove(player)
   notices = @rooms.at_to_edit(player.room).leave(player.name, Clock.monotonic())
   @deliver(edit tx, player.room, notices)
   if @rooms.at(player.room).members.is_empty() { @rooms.remove(player.room) }
@@ -159,7 +171,18 @@ fn Hub.deliver(edit self, edit tx: Tx, room_name: Str, notices: [Notice]) {
   for notice in notices {
     player = Player { room: room_name, name: notice.to }
     if @outboxes.at(player).skips(notice) { continue }  // Editing a full outbox would copy it.
+    if notice.is_chatter and not @spend_allowance(player, notice.text.size + 1) { continue }
     @outboxes.at_to_edit(player).add(notice)
     tx.wake_all(player.notify())
   }
+}
+
+// Returns false, and spends nothing, if the player can't be sent that much chatter yet.
+fn Hub.spend_allowance(edit self, player: Player, size: Int) -> Bool {
+  edit allowance = @chatter_allowances.at_to_edit(player)
+  decision = allowance.try_take_many(chatter_pace, Clock.monotonic(), size) catch _ {
+    panic("a burst has room for any one remark")
+  }
+
+  decision is :allowed
 }

@@ -5,7 +5,9 @@ test "nothing is kept once everyone has left" {
   var state = Hub { rng: random.new(1) }, tx = Tx.for_test()
   for player in [ann, bob] { state.join(edit tx, player) }
   for player in [ann, bob] { state.leave(edit tx, player) }
-  expect state.rooms.is_empty() and state.outboxes.is_empty()
+  expect state.rooms.is_empty()
+    and state.outboxes.is_empty()
+    and state.chatter_allowances.is_empty()
 }
 
 test "nor are the computers, even in the middle of a race" {
@@ -35,6 +37,7 @@ fn Hub.come_and_go(edit self, name: Str, visits: Int) {
   for _ in 0..visits {
     @join(edit tx, Player { room: "layby", name })
     @leave(edit tx, Player { room: "layby", name })
+    _ = tasks.sleep(1s)  // This is no flood, so only a full outbox skips any.
   }
 }
 
@@ -81,16 +84,12 @@ fn Hub.chatter(edit self, kind: Chatter, host: Player) -> Int {
       @obey(edit tx, host, :dismiss("easy-1"))
       2
     }
-    :visit => {
-      @come_and_go("troublemaker", 1)
-      2
-    }
-    :noisy_visit => {
+    :visit | :noisy_visit => {
       stranger = Player { room: "layby", name: "troublemaker" }
       @join(edit tx, stranger)
-      @obey(edit tx, stranger, :say(longest_remark))
+      if kind is :noisy_visit { @obey(edit tx, stranger, :say(longest_remark)) }
       @leave(edit tx, stranger)
-      3
+      if kind is :noisy_visit { 3 } else { 2 }
     }
   }
 }
@@ -127,4 +126,33 @@ test "whatever the chatter, at 5 KB a second my turn is at most five seconds' re
   rest = state.take_outbox(ann).text
   expect rest.contains("Your turn.")
   expect unread + rest.size <= 5 * 5000
+}
+
+test "whoever keeps up misses no ordinary chatter, even just after a flood" {
+  kind = each(Chatter.all)
+  var state = Hub { rng: random.new(1) }, tx = Tx.for_test()
+  for player in [talker, ann] { state.join(edit tx, player) }
+  _ = state.take_outbox(ann)
+  pieces = state.chatter(kind, talker)
+  once = state.take_outbox(ann).text
+  for _ in 1..30 / pieces { _ = state.chatter(kind, talker) }
+  expect not once.is_empty() and state.take_outbox(ann).text == once.repeat(30 / pieces - 1)
+
+  for _ in 0..each(0, 2000) { _ = state.chatter(kind, talker) }
+  _ = state.take_outbox(ann)
+  for _ in 0..500 {
+    _ = tasks.sleep(500ms * pieces)
+    _ = state.chatter(kind, talker)
+    expect state.take_outbox(ann).text == once
+  }
+}
+
+test "a watcher's flood costs the racers none of their own talk" {
+  var state = Hub { rng: random.new(1) }, tx = Tx.for_test()
+  state.join(edit tx, ann)
+  state.obey(edit tx, ann, :start)
+  _ = state.take_outbox(ann)
+  for _ in 0..200 { _ = state.chatter(:noisy_visit, ann) }
+  for _ in 0..30 { state.obey(edit tx, ann, :say("all quiet")) }
+  expect state.take_outbox(ann).text == "ann says: all quiet\n".repeat(30)
 }

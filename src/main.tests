@@ -230,11 +230,12 @@ test "a race that everyone has left has no standings" with scenarios {
   })
 }
 
-// Each visit is worth 51 bytes of notices.
+// Each visit is worth 51 bytes of notices. They come slowly enough to be sent, and fill a socket.
 fn come_and_go(visits: Int) {
   for _ in 0..visits {
     _ = send("stranger", "join troublemaker\nquit\n")
     close("stranger")
+    wait(50ms)
   }
 }
 
@@ -263,19 +264,20 @@ test "a stranger who keeps coming and going can't throw anyone out between races
   })
 }
 
-test "someone who keeps up is told of every visit, however many come at once" with scenarios {
+test "someone who keeps up is told of every visit, when fifteen come at once" with scenarios {
   with_server(() => {
     _ = send("ann", "join ann\n")
-    for _ in 0..3 {
+    for _ in 0..200 {
       _ = tasks.map_index(5, i => {
-        for _ in 0..200 {
+        for _ in 0..3 {
           _ = send("p{i}", "join troublemake{i}\nquit\n")
           close("p{i}")
         }
       })
 
       news = receive("ann")
-      expect news.count(" walks up.\n") == 1000 and news.count(" has gone home.\n") == 1000
+      expect news.count(" walks up.\n") == 15 and news.count(" has gone home.\n") == 15
+      wait(15s)
     }
   })
 }
@@ -680,9 +682,10 @@ test "a computer plays the same whatever is on my sign" with scenarios {
 test "inviting and dismissing computers can't throw anyone out" with scenarios {
   with_server(() => {
     for name in ["ann", "bob"] { _ = send(name, "join {name}\n") }
-    for _ in 0..12 {  // Each time around is worth 19,500 bytes of notices.
-      expect send("bob", "invite easy\ndismiss easy-1\n".repeat(500))
-        == "easy-1 walks up.\neasy-1 has gone home.\n".repeat(500)
+    for _ in 0..24 {  // Each time around is worth 9,750 bytes of notices.
+      expect send("bob", "invite easy\ndismiss easy-1\n".repeat(250))
+        == "easy-1 walks up.\neasy-1 has gone home.\n".repeat(250)
+      wait(10s)
     }
 
     _ = send("bob", "invite sharp\nstart\n")
@@ -835,9 +838,11 @@ test "when everyone talks at once, they all hear the same, in the order it was s
 const long_remark = "x".repeat(200)
 
 // bob makes 210 KB of remarks, which fills the socket and the outbox of anyone who isn't reading.
+// He takes four minutes over it, since most of a flood wouldn't be sent.
 fn bob_talks_and_talks() {
-  for _ in 0..4 {
-    expect send("bob", "say {long_remark}\n".repeat(250)).count("bob says: {long_remark}\n") == 250
+  for _ in 0..20 {
+    wait(12s)
+    expect send("bob", "say {long_remark}\n".repeat(50)).count("bob says: {long_remark}\n") == 50
   }
 }
 
@@ -877,8 +882,9 @@ fn race_without_reading(script: [(Str, Str)], is_noisy: Bool) -> (Text, Text) {
   with_server(() => {
     ann = connect_as_ann()
     _ = send("bob", "join bob\n")
+    if is_noisy { bob_talks_and_talks() }
     for (hers, his) in script {
-      if is_noisy { bob_talks_and_talks() }
+      if is_noisy { flood(:talk) }
       ann.add(hers)
       wait(1s)
       bob_heard.add(send("bob", his))
@@ -918,11 +924,10 @@ test "whoever types far ahead of their reading gets every reply, however their i
   with_server(() => {
     ann = connect_as_ann()
     _ = catch_up(ann)
-    ann.add("help\nsay {long_remark}\n".repeat(count) + ending)
+    ann.add("help\nsay {"hi".pad_end(200)}\n".repeat(count) + ending)
     Net.shutdown(ann)
     wait(1m)
-    expect catch_up(ann)
-      == "{command.help_text}ann says: {long_remark}\n".repeat(count) + last_words
+    expect catch_up(ann) == "{command.help_text}ann says: hi\n".repeat(count) + last_words
   })
 }
 
@@ -1005,5 +1010,20 @@ test "after a flood, a slow reader learns of her turn within five seconds" with 
     wait(1s)
     _ = send("bob", "pass\n")
     expect catch_up(ann).contains("\nann rides the blue camper to ALTON.\n")
+  })
+}
+
+test "thirty remarks at once, and then two a second, all arrive in order" with scenarios {
+  with_server(() => {
+    ann_and_bob_join()
+    remarks = List.filled_by(40, number => number.zero_pad(200))
+    var echo = send("bob", remarks[..30].map(words => "say {words}\n").join(""))
+    for words in remarks[30..] {
+      wait(400ms)  // A send takes the other 100.
+      echo.add(send("bob", "say {words}\n"))
+    }
+
+    expect echo == remarks.map(words => "bob says: {words}\n").join("")
+    expect receive("ann") == echo
   })
 }

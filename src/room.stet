@@ -11,8 +11,7 @@ import ./remark { Remark }
 pub const max_members = 6
 
 // Lines for one person in the room, without the last line's ending. Chatter is remarks, and news of
-// who comes and goes between races. Anyone can cause any amount of it, so a slow reader may miss
-// some.
+// who comes and goes between races. Anyone can cause any amount of it, so some may be skipped.
 pub data Notice { to: Text, text: Text, is_chatter: Bool = false }
 
 pub type Room {

@@ -1,4 +1,4 @@
-// Has a stranger come and go until a real socket is full, for a player who isn't reading.
+// Has a stranger come and go flat out on the built server, beside a player who isn't reading.
 // The program's path is in PROGRAM, and a free port is in PORT.
 import exec
 import net

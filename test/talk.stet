@@ -8,7 +8,7 @@ import server/listener
 
 const talkers = 4
 const bursts = 200
-const burst_size = 50  // 40,000 remarks in all, or 8 MB, which fills a real socket
+const burst_size = 50  // 40,000 remarks in all, or 8 MB, which is more than a real socket holds
 const words = "x".repeat(200)
 
 fn main() {
