@@ -1027,3 +1027,39 @@ test "thirty remarks at once, and then two a second, all arrive in order" with s
     expect receive("ann") == echo
   })
 }
+
+// ann reads nothing, and bob prompts her. Returns all that she then finds, from the first race on.
+fn twenty_unread_races(make_chatter: fn()) -> Text {
+  var heard = ""
+  with_server(() => {
+    ann = connect_as_ann()
+    _ = send("bob", "join bob\n")
+    make_chatter()
+    _ = send("bob", "invite sharp\n".repeat(4))
+    for _ in 0..20 {
+      _ = send("bob", "start\nready\n")
+      ann.add("ready\n")
+      var latest = receive("bob")
+      while not latest.contains("== Finish ==") {
+        is_anns_turn = latest.ends_with("It's ann's turn.  (60 seconds)\n")
+        expect is_anns_turn or latest.contains("Your turn.")
+        if is_anns_turn { ann.add("pass\n") }
+        latest = send("bob", if is_anns_turn { "" } else { "pass\n" })
+      }
+    }
+
+    heard = catch_up(ann)
+    expect heard.count("== Finish ==") == 20
+    ann.add("who\n")
+    expect catch_up(ann) == "By the road: ann, bob, sharp-1, sharp-2, sharp-3, sharp-4.\n"
+  })
+
+  heard.cut_text("== Write your signs ==").1 else panic("no race began")
+}
+
+test "after any flood, someone who isn't reading still gets twenty races whole" with scenarios {
+  set_time_limit(120s)
+  in_silence = twenty_unread_races(() => {})
+  for kind in Flood.all { expect twenty_unread_races(() => flood(kind)) == in_silence }
+  expect twenty_unread_races(bob_talks_and_talks) == in_silence
+}
