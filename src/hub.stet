@@ -35,6 +35,8 @@ pub type Outbox {
   pub readonly is_last: Bool = false,
   chatter_size: Size = 0,  // how much of the text is chatter
 }
+  // Nobody is cut off until they're 256 KiB behind, even if their socket holds nothing but chatter.
+  claim if @is_last { @text.size - @chatter_size - too_slow.size >= 256 << 10 }
   claim @chatter_size <= max_chatter_size
   claim @text.size - @chatter_size <= max_outbox_size + 1 + if @is_last { too_slow.size } else { 0 }
 
