@@ -24,14 +24,13 @@
 12. Nobody outside my race can have anything sent to me while it's on.
 13. Declining my letters never costs me a turn, however late I do it.
 14. Unless I run out of time, nobody else is told whether I took letters back.
-15. Nobody can have me disconnected by coming and going, or by having computers do so, unless I
-    accept nothing that I'm sent for two hours.
+15. Whatever chatter there has been, I'm not disconnected for falling behind while I have under
+    256 KiB of other messages unread, unless I accept nothing that I'm sent for two hours.
 16. A computer hitchhiker knows nothing that I wouldn't know in its place.
 17. It can make no move that I couldn't.
 18. A race never waits for a computer.
 19. Nothing that anyone says can pass for a line from the server, or from someone else.
-20. Talk can't make me miss any of my race, or have me disconnected, unless I accept nothing that
-    I'm sent for two hours.
+20. Talk can't make me miss any of my race, so long as I keep within rule 15.
 21. A race goes just as it would have gone in silence.
 22. No flood of chatter costs me a turn if I read 5 KB a second. "Your turn." reaches me within 5
     seconds, however long the flood and whoever takes part.
@@ -70,9 +69,10 @@
   person is sent up to 12 KiB of it at once and then 1 KiB a second, and has at most 64 KiB waiting.
   They miss the rest without being told, even if it's their own, though `who` is still right.
 - No other notice is ever skipped. A racer's leaving is part of the race, and isn't chatter.
-- A connection is closed after a line of over 1,024 bytes, 64 KiB of other notices that it hasn't
-  read, two hours of silence, or two hours in which it accepts nothing that it's sent. Before
-  `join`, it's closed after 5 minutes of silence, or a line that's no command.
+- A connection is closed after a line of over 1,024 bytes, two hours of silence, or two hours in
+  which it accepts nothing that it's sent. It's also closed if a notice is due when 256 KiB of them
+  are waiting on the server, not counting chatter. Before `join`, it's closed after 5 minutes of
+  silence, or a line that's no command.
 
 ## Talk
 

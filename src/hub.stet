@@ -9,7 +9,7 @@ import ./refusal { Refusal }
 import ./room { Notice, Room }
 
 // Chatter is counted apart from all other notices, so that it never takes up their room.
-pub const max_outbox_size = 64 << 10   // A player who falls further behind is disconnected.
+pub const max_outbox_size = 256 << 10  // A player who falls further behind is disconnected.
 pub const max_chatter_size = 64 << 10  // A player who falls further behind misses some.
 
 // How many bytes of chatter one player may be sent. Nothing can overtake what's already in their
@@ -38,9 +38,16 @@ pub type Outbox {
   // Nobody is cut off until they're 256 KiB behind, even if their socket holds nothing but chatter.
   claim if @is_last { @text.size - @chatter_size - too_slow.size >= 256 << 10 }
   claim @chatter_size <= max_chatter_size
-  claim @text.size - @chatter_size <= max_outbox_size + 1 + if @is_last { too_slow.size } else { 0 }
+  // Once it's full, nothing is added but chatter, or the one line that ends it.
+  claim every method {
+    (old self).leeway() > 0
+      or @text.size - @chatter_size
+        <= old @text.size
+          - old @chatter_size
+          + if @is_last and not old @is_last { too_slow.size } else { 0 }
+  }
 
-// How many more bytes may be added before the player is disconnected.
+// How many more bytes would fill it, after which any notice but chatter disconnects the player.
 spec fn Outbox.leeway(self) -> Int {
   if @is_last { -1 } else { max_outbox_size - (@text.size - @chatter_size) }
 }
@@ -52,11 +59,12 @@ fn Outbox.skips(self, notice: Notice) -> Bool {
 fn Outbox.add(edit self, notice: Notice) {
   proved require not @skips(notice)
 
-  claim @is_last == (not notice.is_chatter and notice.text.size > (old self).leeway())
+  claim @is_last == (not notice.is_chatter and (old self).leeway() <= 0)
+  claim @text.size == old @text.size + if @is_last { too_slow.size } else { notice.text.size + 1 }
 
   if notice.is_chatter {
     @chatter_size += notice.text.size + 1
-  } else if @text.size - @chatter_size + notice.text.size > max_outbox_size {
+  } else if @text.size - @chatter_size >= max_outbox_size {
     @is_last = true
     return @text.add(too_slow)
   }

@@ -23,13 +23,13 @@ test "the outbox of a player who reads nothing stops growing" {
   var state = Hub { rng: random.new(1) }, tx = Tx.for_test()
   state.join(edit tx, ann)
   _ = state.take_outbox(ann)
-  page = "x".repeat(40_000)
-  for _ in 0..3 {
+  page = "x".repeat(160_000)
+  for _ in 0..4 {
     state.deliver(edit tx, "layby", [Notice { to: "ann", text: page }])
   }
 
   expect state.take_outbox(ann)
-    == Outbox { text: "{page}\nSorry, you fell too far behind.\n", is_last: true }
+    == Outbox { text: "{page}\n{page}\nSorry, you fell too far behind.\n", is_last: true }
 }
 
 fn Hub.come_and_go(edit self, name: Str, visits: Int) {

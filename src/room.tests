@@ -320,7 +320,7 @@ test "whenever the last racer who's a person leaves, a watcher gets the rest at 
   expect room.race is none and room.deadline is none
   expect rest.lines().last_items(5)[..4].map(line => line.cut('\'').0).join(" ")
     == room.members[..4].join(" ")
-  expect rest.size < 32 << 10  // A watcher may fall twice as far behind.
+  expect rest.size < 32 << 10  // A watcher may fall much further behind.
 }
 
 test "a race goes just as it would have in silence" (seed: u64) {
