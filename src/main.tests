@@ -1063,3 +1063,27 @@ test "after any flood, someone who isn't reading still gets twenty races whole" 
   for kind in Flood.all { expect twenty_unread_races(() => flood(kind)) == in_silence }
   expect twenty_unread_races(bob_talks_and_talks) == in_silence
 }
+
+test "a long remark comes as lines of 80 characters at most, and each names its speaker"
+    with scenarios {
+  dots = ".".repeat(70)
+  xs = "x".repeat(70)
+  six = "hitchhiker ".repeat(6).trim_end()
+  cases: List<(Text, List<Text>)> = [
+    ("{dots}bob says: I give up", [dots, "bob says: I give up"]),
+    (xs, [xs]),
+    ("x".repeat(200), [xs, xs, "x".repeat(60)]),
+    ("{six} hitchhiker", [six, "hitchhiker"]),
+    ("{xs} ok", [xs, "ok"]),
+  ]
+  with_server(() => {
+    ann_and_bob_join()
+    for (speaker, listener) in [("ann", "bob"), ("bob", "ann")] {
+      for (words, pieces) in cases {
+        lines = pieces.map(piece => "{speaker} says: {piece}\n").join("")
+        expect send(speaker, "say {words}\n") == lines
+        expect receive(listener) == lines
+      }
+    }
+  })
+}
