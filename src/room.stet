@@ -51,11 +51,14 @@ pub spec fn Room.has_racer(self, name: Str) -> Bool {
   @race is some(race) and race.view(name).own is not none
 }
 
-// Whether the text names its speaker first, and then has nothing that could begin another line or
-// rub that name out.
-spec fn is_plain_line_from(speaker: Str, text: Str) -> Bool {
-  text.bytes.starts_with(speaker.bytes + " says: ".bytes)
-    and every at in speaker.size..text.size { 32 <= text[at] <= 126 }
+// Whether each line fits in a row of 80 columns, names its speaker first, and then has nothing that
+// could begin another row or rub that name out.
+spec fn has_only_rows_from(speaker: Str, text: Str) -> Bool {
+  every line in text.bytes.parts('\n') {
+    line.size <= 80
+      and line.starts_with(speaker.bytes + " says: ".bytes)
+      and every at in speaker.size..line.size { 32 <= line[at] <= 126 }
+  }
 }
 
 pub fn Room.join(edit self, name: Str) -> List<Notice> fails Refusal {
@@ -142,7 +145,7 @@ pub fn Room.obey(edit self, name: Str, command: RoomCommand, now: MonotonicTime)
   // Talk changes nothing here, not even a deadline, and a slow reader may miss it.
   claim if command is :say(_) { identical(self, old self) }
   claim if succeeds and command is :say(_) {
-    every notice in result { notice.is_chatter and is_plain_line_from(name, notice.text) }
+    every notice in result { notice.is_chatter and has_only_rows_from(name, notice.text) }
   }
 
   // Only whoever looks is told what they see.
