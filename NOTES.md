@@ -29,7 +29,8 @@
 16. A computer hitchhiker knows nothing that I wouldn't know in its place.
 17. It can make no move that I couldn't.
 18. A race never waits for a computer.
-19. Nothing that anyone says can pass for a line from the server, or from someone else.
+19. Nothing that anyone says can pass for a line from the server, or from someone else. On a screen
+    of 80 columns, every row of a remark begins with its speaker's name.
 20. Talk can't make me miss any of my race, so long as I keep within rule 15.
 21. A race goes just as it would have gone in silence.
 22. No flood of chatter costs me a turn if I read 5 KB a second. "Your turn." reaches me within 5
@@ -76,12 +77,15 @@
 
 ## Talk
 
-- `say WORDS` sends the line `NAME says: WORDS` to the people in the room, the speaker included.
+- `say WORDS` sends `NAME says: WORDS` to the people in the room, the speaker included.
   During a race, a watcher's remark goes only to the watchers. Nothing is kept for those who join
   later, and computers neither hear nor answer.
 - A remark keeps its capitals. Spaces and tabs at its ends are dropped, and each run of them inside
   it becomes one space. What's left has to be 1 to 200 printable ASCII characters, or the speaker
   alone is told so.
+- A remark is sent as lines of at most 80 characters, each beginning `NAME says: `. It's broken at
+  the last space that lets a line fit, which is dropped, or else after the 80th character. A
+  listener gets all of its lines together, or none.
 - Talking isn't a move. It needs no turn, uses none, and doesn't lengthen a time limit.
 - What I type counts at once, even while talk has filled my socket. Once 32 KiB of replies to it are
   waiting, the rest waits until I read.

@@ -720,7 +720,7 @@ test "a remark is tidied, and never taken for a command" with scenarios {
     ann_and_bob_join()
     _ = send("ann", "SAY   well,\t maybe  \r\n")
     expect receive("bob") == "ann says: well, maybe\n"
-    for words in ["quit", "/ HTTP/1.1", "bob says: hi", "x".repeat(200)] {
+    for words in ["quit", "/ HTTP/1.1", "bob says: hi", "x".repeat(70)] {
       expect not write_bytes("ann", "say {words}\n", 1s).is_closed()
       expect receive("bob") == "ann says: {words}\n"
     }
@@ -836,13 +836,14 @@ test "when everyone talks at once, they all hear the same, in the order it was s
 }
 
 const long_remark = "x".repeat(200)
+const bobs_long_remark = [70, 70, 60].map(size => "bob says: {"x".repeat(size)}\n").join("")
 
-// bob makes 210 KB of remarks, which fills the socket and the outbox of anyone who isn't reading.
+// bob makes 230 KB of remarks, which fills the socket and the outbox of anyone who isn't reading.
 // He takes four minutes over it, since most of a flood wouldn't be sent.
 fn bob_talks_and_talks() {
   for _ in 0..20 {
     wait(12s)
-    expect send("bob", "say {long_remark}\n".repeat(50)).count("bob says: {long_remark}\n") == 50
+    expect send("bob", "say {long_remark}\n".repeat(50)).count(bobs_long_remark) == 50
   }
 }
 
@@ -854,8 +855,9 @@ test "someone who stops reading misses remarks, but not their race" with scenari
     bob_talks_and_talks()
 
     backlog = receive("ann")
-    expect backlog.replace("bob says: {long_remark}\n", "") == opening
-    expect opening.contains("== Write your signs ==") and 300 < backlog.count(" says: ") < 1000
+    expect backlog.replace(bobs_long_remark, "") == opening
+    expect opening.contains("== Write your signs ==")
+      and 300 < backlog.count(bobs_long_remark) < 1000
     expect send("ann", "ready\n") == "ann is ready.\n"
   })
 }
@@ -897,7 +899,7 @@ fn race_without_reading(script: [(Str, Str)], is_noisy: Bool) -> (Text, Text) {
 }
 
 fn without_remarks(text: Str) -> Text {
-  text.replace("bob says: {long_remark}\n", "").replace("ann says: hush\n", "")
+  text.replace(bobs_long_remark, "").replace("ann says: hush\n", "")
 }
 
 test "a race goes as it would in silence, even when talk has filled a player's socket"
@@ -1023,7 +1025,8 @@ test "thirty remarks at once, and then two a second, all arrive in order" with s
       echo.add(send("bob", "say {words}\n"))
     }
 
-    expect echo == remarks.map(words => "bob says: {words}\n").join("")
+    pieces = remarks.flat_map(words => words.bytes.chunks(70).map(piece => piece.utf8_lossy()))
+    expect echo == pieces.map(piece => "bob says: {piece}\n").join("")
     expect receive("ann") == echo
   })
 }

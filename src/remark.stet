@@ -1,7 +1,9 @@
 // What people may say to each other.
+import ./command
 import ./refusal { Refusal }
 
 pub const max_size = 200
+const screen_width = 80
 const blanks = ascii_set(" \t")
 
 // With a line ending or a terminal's escape in it, a remark could pass for someone else's line.
@@ -11,6 +13,35 @@ pub type Remark = Text where 1 <= it.size <= max_size and it.bytes.all(byte => b
 pub fn parse(typed: Str) -> Remark fails Refusal {
   tidied = typed.split_in(blanks).filter(word => not word.is_empty()).join(" ")
   Remark.of(tidied) else fail Refusal.bad_remark
+}
+
+// Whether each line fits in a row of 80 columns, names its speaker first, and then has nothing that
+// could begin another row or rub that name out.
+pub spec fn has_only_rows_from(speaker: Str, text: Str) -> Bool {
+  every line in text.bytes.parts('\n') {
+    line.size <= 80
+      and line.starts_with(speaker.bytes + " says: ".bytes)
+      and every at in speaker.size..line.size { 32 <= line[at] <= 126 }
+  }
+}
+
+// Returns the lines that a listener gets. If a terminal had to wrap one, the speaker could choose
+// how its next row began.
+pub fn quote(speaker: Str, words: Str) -> Text {
+  require speaker.size <= command.max_name_size and not speaker.has('\n')
+  proved require every byte in words.bytes { byte is ' '..='~' }
+
+  claim has_only_rows_from(speaker, result)
+
+  prefix = "{speaker} says: "
+  width = screen_width - prefix.size
+  if words.size <= width { return prefix + words }
+  (first, rest) = match words[..width + 1].find_last(' ') {
+    some(space) => (words[..space], words[space + 1..])
+    none => (words[..width], words[width..])
+  }
+
+  "{quote(speaker, first)}\n{quote(speaker, rest)}"
 }
 
 expect parse(" \tWell,\t maybe  NOT! ~ ") == "Well, maybe NOT! ~"
@@ -28,4 +59,27 @@ test "wherever it stands, a character is refused unless it's printable ASCII or 
   } else {
     expect parse(typed) fails :bad_remark
   }
+}
+
+type NameSize = Int where 1 <= it <= 12
+type WordSize = Int where 1 <= it <= 150
+
+// The model fills each line a word at a time, and cuts up only a word that no line could hold.
+test "a remark breaks at the last space that lets a line fit" (
+  name_size: NameSize,
+  word_sizes: [WordSize; 12],
+) {
+  speaker = "n".repeat(name_size)
+  width = 80 - "{speaker} says: ".size
+  words = parse(word_sizes.map(size => size.zero_pad(size)).join(" ").first_bytes(200))
+  var lines = List<Text>()
+  for word in words.words() {
+    if lines.last() is some(line) and line.size + 1 + word.size <= width {
+      lines[lines.size - 1].add(" {word}")
+    } else {
+      for piece in word.bytes.chunks(width) { lines.push(piece.utf8_lossy()) }
+    }
+  }
+
+  expect quote(speaker, words) == lines.map(line => "{speaker} says: {line}").join("\n")
 }

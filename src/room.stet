@@ -6,7 +6,7 @@ import ./computer { Level }
 import ./narration { OpenSign }
 import ./race { Event, Move, Race }
 import ./refusal { Refusal }
-import ./remark { Remark }
+import ./remark { Remark, has_only_rows_from }
 
 pub const max_members = 6
 
@@ -49,16 +49,6 @@ spec fn Room.is_racing_without(self, name: Str) -> Bool {
 
 pub spec fn Room.has_racer(self, name: Str) -> Bool {
   @race is some(race) and race.view(name).own is not none
-}
-
-// Whether each line fits in a row of 80 columns, names its speaker first, and then has nothing that
-// could begin another row or rub that name out.
-spec fn has_only_rows_from(speaker: Str, text: Str) -> Bool {
-  every line in text.bytes.parts('\n') {
-    line.size <= 80
-      and line.starts_with(speaker.bytes + " says: ".bytes)
-      and every at in speaker.size..line.size { 32 <= line[at] <= 126 }
-  }
 }
 
 pub fn Room.join(edit self, name: Str) -> List<Notice> fails Refusal {
@@ -190,7 +180,8 @@ fn Room.pass_on(self, speaker: Str, words: Remark) -> List<Notice> {
     listeners.retain(listener => race.view(listener).own is none)
   }
 
-  listeners.map(to => Notice { to, text: "{speaker} says: {words}", is_chatter: true })
+  text = remark.quote(speaker, words)  // As one notice, its lines are sent or skipped together.
+  listeners.map(to => Notice { to, text, is_chatter: true })
 }
 
 fn Room.invite(edit self, level: Level) -> List<Notice> fails Refusal {

@@ -55,7 +55,12 @@ fn ask(edit connection: listener.Connection, lines: Str, until: Str) -> Int {
     if line.starts_with("Sorry,") { panic("someone was turned away: {line}") }
     if line.starts_with(until) { return remarks }
     if line.contains("says:") or line.contains("xx") {
-      if line.cut(' ').1 != "says: {words}" { panic("a remark wasn't whole: {line}") }
+      rows = [line] + List.filled_by(3, _ => connection.read_line(256).utf8_lossy())
+      speaker = line.cut(' ').0
+      if rows != [61, 61, 61, 17].map(size => "{speaker} says: {words[..size]}") {
+        panic("a remark wasn't whole: {line}")
+      }
+
       remarks += 1
     }
   }
