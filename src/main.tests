@@ -1090,3 +1090,40 @@ test "a long remark comes as lines of 80 characters at most, and each names its 
     }
   })
 }
+
+// What the player is sent after the last line of a race that has just ended.
+fn after_the_finish(name: Str) -> Text {
+  receive(name).cut_text("To race again, type: start\n").1 else panic("no race has ended")
+}
+
+test "when a race ends, I'm told of each watcher who joined after me and is still there"
+    with scenarios {
+  with_server(() => {
+    ann_and_bob_join()
+    _ = send("bob", "start\n")
+    _ = send("ann", "quit\n")
+    expect receive("bob") == "ann has gone home.\n"
+    for name in ["cy", "ann", "di"] { _ = send("new {name}", "join {name}\n") }
+    _ = send("new di", "quit\n")
+    expect receive("bob") == ""
+
+    expect send("bob", "ready\n" + "pass\n".repeat(8))
+      .ends_with("\nTo race again, type: start\ncy walks up.\nann walks up.\n")
+    expect after_the_finish("new cy") == "ann walks up.\n"
+    expect after_the_finish("new ann") == ""
+  })
+}
+
+test "watchers are announced when all the racers quit, and not again" with scenarios {
+  with_server(() => {
+    ann_and_bob_join()
+    _ = send("bob", "start\n")
+    for name in ["cy", "di"] { _ = send(name, "join {name}\n") }
+    for name in ["ann", "bob"] { _ = send(name, "quit\n") }
+    expect after_the_finish("cy") == "di walks up.\n" and after_the_finish("di") == ""
+
+    _ = send("cy", "start\n")
+    wait(25m)
+    expect after_the_finish("cy") == "" and after_the_finish("di") == ""
+  })
+}
