@@ -342,3 +342,47 @@ test "a race goes just as it would have in silence" (seed: u64) {
     expect room.deadline == silent.deadline
   }
 }
+
+// A person, and those who have joined after them and are still there, but haven't been announced.
+data Acquaintance { name: Text, strangers: List<Text> = [] }
+
+test "between races, I've been told once of everyone who came after me, in order" (seed: u64) {
+  var room = Room(seed), rng = random.stream(seed, 1), now = Clock.monotonic()
+  var people = List<Acquaintance>()
+  for _ in 0..200 {
+    name = "p{rng.below(5)}"
+    notices = if not room.members.has(name) {
+      welcome = room.join(name)
+      for edit person in people { person.strangers.push(name) }
+      people.push(Acquaintance { name })
+      welcome
+    } else if rng.chance(0.15) {
+      people.retain(person => person.name != name)
+      for edit person in people { person.strangers.retain(each => each != name) }
+      room.leave(name, now)
+    } else if copy room.race is some(race) {
+      now += 5m
+      actor = race.awaited[0]
+      move: Move = if race.phase is :writing {
+        :ready
+      } else {
+        bot.next_move(race.view(actor), edit rng)
+      }
+
+      if rng.chance(0.5) { room.keep_time(now) } else { room.obey(actor, :play(move), now) }
+    } else {
+      wants_company = room.computers.is_empty() and rng.chance(0.3)
+      room.obey(name, if wants_company { :invite(:easy) } else { :start }, now)
+    }
+
+    for edit person in people {
+      news = notices
+        .filter(notice => notice.to == person.name)
+        .filter(notice => notice.text.starts_with("p") and notice.text.ends_with(" walks up."))
+      due = if room.race is none { replace(edit person.strangers, []) } else { List<Text>() }
+      expect news
+        == due.map(each => Notice { to: person.name, text: "{each} walks up.", is_chatter: true })
+      expect notices.filter(notice => notice.to == person.name).last_items(news.size) == news
+    }
+  }
+}
