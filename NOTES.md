@@ -61,8 +61,10 @@
   Whoever is late loses that chance and keeps their sign as it is, and everyone is told.
 - Players who are equally near the coast share the win.
 - Rooms have no passwords. Anyone may join one that has fewer than six members, and anyone in it may
-  start a race. Whoever joins during a race watches it. Watchers come and go unannounced, but `who`
-  lists them.
+  start a race. Whoever joins during a race watches it. While it's on, watchers come and go
+  unannounced, but `who` lists them.
+- However a race ends, its last line is followed by `NAME walks up.` for each watcher who joined
+  after I did and is still there, in order of joining. That's news like any other.
 - Maps and routes come from the server's seed. README.md says what that means for their secrecy.
 - Leaving or losing the connection gives up the race, and any ride just asked for. Nothing is
   saved, so a restart ends every race.

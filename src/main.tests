@@ -789,7 +789,8 @@ test "only watchers hear a watcher, until the race is over" with scenarios {
     wait(20m)
     _ = send("cy", "say rematch?\n")
     heard = receive("ann")
-    expect heard.ends_with("type: start\ncy says: rematch?\n") and heard.count(" says: ") == 1
+    expect heard.ends_with("type: start\ncy walks up.\ndee walks up.\ncy says: rematch?\n")
+    expect heard.count(" says: ") == 1
   })
 }
 

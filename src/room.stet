@@ -51,6 +51,11 @@ pub spec fn Room.has_racer(self, name: Str) -> Bool {
   @race is some(race) and race.view(name).own is not none
 }
 
+// Whether the notice tells of an arrival, now that the race is over. A race makes no other chatter.
+spec fn Room.is_late_news(self, notice: Notice) -> Bool {
+  @race is none and notice.text.ends_with(" walks up.")
+}
+
 pub fn Room.join(edit self, name: Str) -> List<Notice> fails Refusal {
   claim if succeeds and old @race is not none {
     every notice in result { notice.to == name }
@@ -98,7 +103,13 @@ fn Room.make_room(edit self) -> List<Notice> fails Refusal {
 
 pub fn Room.leave(edit self, name: Str, now: MonotonicTime) -> List<Notice> {
   claim if (old self).is_racing_without(name) { result.is_empty() }
-  claim every notice in result { notice.is_chatter == (old @race is none) }
+  claim every notice in result {
+    if old @race is none {
+      notice.is_chatter
+    } else {
+      not notice.is_chatter or @is_late_news(notice)
+    }
+  }
 
   departure = @send_home(name)
   if @people().is_empty() {
@@ -175,11 +186,8 @@ fn Room.pass_on(self, speaker: Str, words: Remark) -> List<Notice> {
         and not (@is_racing_without(speaker) and @has_racer(person)))
   }
 
-  var listeners = @people()
-  if @race is some(race) and race.view(speaker).own is none {
-    listeners.retain(listener => race.view(listener).own is none)
-  }
-
+  is_watching = @race is some(race) and race.view(speaker).own is none
+  listeners = if is_watching { @watchers() } else { @people() }
   text = remark.quote(speaker, words)  // As one notice, its lines are sent or skipped together.
   listeners.map(to => Notice { to, text, is_chatter: true })
 }
@@ -243,14 +251,34 @@ pub fn Room.keep_time(edit self, now: MonotonicTime) -> List<Notice> {
 // Follows the events, and then the computers' moves, until the race needs a person or is over.
 fn Room.carry_on(edit self, events: [Event], now: MonotonicTime) -> List<Notice> {
   claim not @waits_for_a_computer()
-  claim every notice in result { not notice.is_chatter }
+  claim every notice in result { not notice.is_chatter or @is_late_news(notice) }
 
+  watchers = @watchers()
   var notices = @follow(events, now)
   while @next_computer() is some(name) {
     for move in @moves_of(name) {
       edit race = @race else panic("only a computer's last move can end a race")
       outcome = race.play(name, move) catch _ { panic("a computer makes only fair moves") }
       notices.append(@follow(outcome, now))
+    }
+  }
+
+  if @race is none { notices + @announce(watchers) } else { notices }
+}
+
+fn Room.watchers(self) -> List<Text> {
+  race = @race else return []
+  @people().filter(person => race.view(person).own is none)
+}
+
+// Tells each person of those newcomers who joined after they did.
+fn Room.announce(self, newcomers: [Text]) -> List<Notice> {
+  people = @people()
+  var notices = List<Notice>()
+  for place, name in people {
+    if not newcomers.has(name) { continue }
+    for to in people[..place] {
+      notices.push(Notice { to, text: "{name} walks up.", is_chatter: true })
     }
   }
 
