@@ -1128,3 +1128,22 @@ test "watchers are announced when all the racers quit, and not again" with scena
     expect after_the_finish("cy") == "" and after_the_finish("di") == ""
   })
 }
+
+// Starts a race in which ann reads nothing, and returns once it's her turn.
+fn reach_anns_turn(ann: net.Conn) {
+  _ = send("bob", "start\n")
+  ann.add("ready\n")
+  wait(1s)
+  expect send("bob", "ready\n").ends_with("It's ann's turn.  (60 seconds)\n")
+}
+
+test "a line of 1,024 bytes and CR LF doesn't hold up my next move" with scenarios {
+  with_server(() => {
+    ann = connect_as_ann()
+    _ = send("bob", "join bob\n")
+    bob_talks_and_talks()
+    reach_anns_turn(ann)
+    ann.add("say {"y".repeat(1020)}\r\nshow mar\r\n")
+    expect receive("bob").starts_with("ann holds up MAR.\n")
+  })
+}
