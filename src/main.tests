@@ -1032,7 +1032,18 @@ test "thirty remarks at once, and then two a second, all arrive in order" with s
   })
 }
 
-// ann reads nothing, and bob prompts her. Returns all that she then finds, from the first race on.
+// Both pass every turn. ann reads nothing, so bob tells her when.
+fn pass_until_the_finish(ann: net.Conn) {
+  var latest = receive("bob")
+  while not latest.contains("== Finish ==") {
+    is_anns_turn = latest.ends_with("It's ann's turn.  (60 seconds)\n")
+    expect is_anns_turn or latest.contains("Your turn.")
+    if is_anns_turn { ann.add("pass\n") }
+    latest = send("bob", if is_anns_turn { "" } else { "pass\n" })
+  }
+}
+
+// Returns all that ann finds when she reads at last, from the first race on.
 fn twenty_unread_races(make_chatter: fn()) -> Text {
   var heard = ""
   with_server(() => {
@@ -1043,13 +1054,7 @@ fn twenty_unread_races(make_chatter: fn()) -> Text {
     for _ in 0..20 {
       _ = send("bob", "start\nready\n")
       ann.add("ready\n")
-      var latest = receive("bob")
-      while not latest.contains("== Finish ==") {
-        is_anns_turn = latest.ends_with("It's ann's turn.  (60 seconds)\n")
-        expect is_anns_turn or latest.contains("Your turn.")
-        if is_anns_turn { ann.add("pass\n") }
-        latest = send("bob", if is_anns_turn { "" } else { "pass\n" })
-      }
+      pass_until_the_finish(ann)
     }
 
     heard = catch_up(ann)
@@ -1145,5 +1150,61 @@ test "a line of 1,024 bytes and CR LF doesn't hold up my next move" with scenari
     reach_anns_turn(ann)
     ann.add("say {"y".repeat(1020)}\r\nshow mar\r\n")
     expect receive("bob").starts_with("ann holds up MAR.\n")
+  })
+}
+
+type Filling = talk | replies | races
+
+// Leaves ann with a full socket, but under 256 KiB behind apart from chatter.
+fn fill_socket(ann: net.Conn, filling: Filling) {
+  match filling {
+    :talk => bob_talks_and_talks()
+    :replies => ann.add("help\n".repeat((250 << 10) / command.help_text.size))
+    :races => {
+      for _ in 0..40 {
+        _ = send("bob", "start\nready\n")
+        ann.add("ready\n")
+        pass_until_the_finish(ann)
+      }
+    }
+  }
+}
+
+test "whatever has filled my socket, no allowed line holds up my next move" with scenarios {
+  set_time_limit(120s)
+  filling = each(Filling.all)
+  with_server(() => {
+    ann = connect_as_ann()
+    _ = send("bob", "join bob\n")
+    fill_socket(ann, filling)
+    reach_anns_turn(ann)
+    for size in [6, 1022, 1023, 1024] {
+      for ending in ["\n", "\r\n"] {
+        line = "say hi".pad_end(size) + ending
+        for late_size in 0..=3 {  // Its last few bytes may come in a later packet.
+          ann.add(line[..line.size - late_size])
+          wait(10ms)
+          ann.add(line.last_bytes(late_size))
+          expect receive("bob") == "ann says: hi\n"
+        }
+      }
+    }
+
+    ann.add("pass\n")
+    expect receive("bob").starts_with("ann passes.\n")
+  })
+}
+
+test "with my socket full, a line of 1,025 bytes is too long, and cuts no message short"
+    with scenarios {
+  ending = each("\n", "\r\n", "y")  // Until there's a 1,026th byte, the listener waits for more.
+  with_server(() => {
+    ann = connect_as_ann()
+    _ = send("bob", "join bob\n")
+    bob_talks_and_talks()
+    ann.add("say {"y".repeat(1021)}{ending}")
+    expect receive("bob") == ""
+    expect catch_up(ann).ends_with("{bobs_long_remark}Sorry, that line is too long.\n")
+    expect receive("bob") == "ann has gone home.\n"
   })
 }
