@@ -89,8 +89,8 @@
   the last space that lets a line fit, which is dropped, or else after the 80th character. A
   listener gets all of its lines together, or none.
 - Talking isn't a move. It needs no turn, uses none, and doesn't lengthen a time limit.
-- What I type counts at once, even while talk has filled my socket. Once 32 KiB of replies to it are
-  waiting, the rest waits until I read.
+- What I type counts at once, whatever has filled my socket. Once 224 KiB of replies to it are
+  waiting on the server, the rest waits until I read.
 - Before `join`, `say` is refused as `start` is, whatever follows it.
 
 ## Computer hitchhikers

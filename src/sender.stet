@@ -31,7 +31,7 @@ pub fn Sender.send_until_line(edit self, edit connection: Connection, max_line_s
 
   while @send_some(connection) is some(deadline) {
     if has_line(connection, max_line_size) { return }
-    if connection.buffered_size() > max_line_size { return @send_all(connection) }
+    if connection.buffered_size() > max_line_size + "\r".size { return @send_all(connection) }
     if wait(connection, deadline, listens: true) {
       connection.fill_buffer() catch _ { return @send_all(connection) }
     }
@@ -54,8 +54,10 @@ fn Sender.send_some(edit self, connection: Connection) -> MonotonicTime? fails E
   @deadline
 }
 
+// Whether a whole line has arrived that isn't too long. Its LF or CR LF doesn't count.
 fn has_line(connection: Connection, max_line_size: Size) -> Bool {
-  connection.buffered().first_items(max_line_size + 1).has('\n')
+  (line, rest) = connection.buffered().cut('\n')
+  rest is not none and (line.strip_suffix("\r") else line).size <= max_line_size
 }
 
 // Waits for room in the socket, or for input if it `listens`. Returns whether there's input.

@@ -13,7 +13,7 @@ const max_line_size = 1024
 
 // While a player's socket is full, their lines are answered until the replies come to this much.
 // The rest then wait, so that typing ahead can't overflow the player's own outbox.
-const max_replies_size = hub.max_outbox_size / 2
+const max_replies_size = hub.max_outbox_size - (32 << 10)
 const member_idle_timeout = 2h  // long enough to watch the slowest race in silence
 const greeting = "ANYWHERE WILL DO, a word race to the coast.\nType: join NAME [ROOM], or: help\n"
 const farewell = "Safe travels.\n"
