@@ -32,6 +32,7 @@ pub fn quote(speaker: Str, words: Str) -> Text {
   proved require every byte in words.bytes { byte is ' '..='~' }
 
   claim has_only_rows_from(speaker, result)
+  claim terminates
 
   prefix = "{speaker} says: "
   width = screen_width - prefix.size
