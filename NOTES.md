@@ -31,7 +31,7 @@
 18. A race never waits for a computer.
 19. Nothing that anyone says can pass for a line from the server, or from someone else. On a screen
     of 80 columns, every row of a remark begins with its speaker's name.
-20. Talk can't make me miss any of my race, so long as I keep within rule 15.
+20. Talk can't make me miss any of my race, unless I fall further behind than rule 15 allows.
 21. A race goes just as it would have gone in silence.
 22. No flood of chatter costs me a turn if I read 5 KB a second. "Your turn." reaches me within 5
     seconds, however long the flood and whoever takes part.

@@ -51,8 +51,24 @@ to 200 plain letters, digits or punctuation marks, and you get it too:
 
     ann says: Ready when YOU are!
 
+A long one comes as several lines of at most 80 characters, each beginning with the speaker's name.
+A terminal that's narrower than 80 columns may still wrap them.
+
 Talking needs no turn, uses none, and doesn't stop the clock. If you're watching a race, you hear
-the racers, but until it's over only the other watchers hear you.
+the racers, but until it's over only the other watchers hear you. When it ends, those who were there
+before you are told that you've walked up.
+
+## Floods and slow connections
+
+*Chatter* is remarks, and news of people and computers who come and go between races. If you keep
+up, you miss none while it's ordinary: 30 remarks or pieces of news at once, and then two a second.
+In a flood you miss some however fast you read, even of your own, since you're sent at most 12 KiB
+at once and then 1 KiB a second. So if you read 5 KB a second, no flood keeps "Your turn." from you
+for more than 5 seconds.
+
+Whatever chatter there has been, you aren't disconnected for falling behind while you have **under
+256 KiB** of other messages unread, which is about 30 races of six. You are after two hours of
+silence, or two hours of accepting nothing that you're sent.
 
 ## Computer hitchhikers
 
@@ -110,33 +126,31 @@ true seats and one true stop.
 
 **Talk and watchers**
 
-- A remark is one line of printable ASCII, which starts with the speaker's name and " says: ". A
-  terminal may still wrap a long one, so that its end looks like a line from someone else.
-- It's addressed to exactly the people in the room, less the racers if the speaker is watching.
+- Each line of a remark has at most 80 characters: the speaker's name, " says: ", and then only
+  printable ASCII.
+- A remark is addressed to exactly the room's people, less the racers if the speaker is watching.
   Nothing is queued for anyone in another room.
 - Talking changes nothing about a room or its race, including whose turn it is and when it ends.
 - While a race is on, nothing that a watcher does, whether joining, leaving or typing, causes a
   message to anyone else, except that their remarks reach other watchers.
 
-Only tested: that a fair remark is accepted and keeps its words, and that a name is only letters and
-digits.
+Only tested: that a fair remark is accepted and keeps its words, where it's broken, that its lines
+come together or not at all, that a name is only letters and digits, and that watchers are announced
+at the finish.
 
 **Slow readers**
 
 If you read too slowly, your network connection fills up, and then messages queue on the server.
-*Chatter* is remarks, and news of people and computers who come and go between races. You miss some
-once 64 KiB of it is queued. You're disconnected once 64 KiB of other messages are.
 
-- Remarks never count toward the 64 KiB that would disconnect you, and nor do other people's
-  arrivals, departures, invitations and dismissals between races.
-- Your queue never exceeds 128 KiB and one short line, apart from what's already being sent.
+- Your queue cuts you off only once it holds 256 KiB of messages that aren't chatter.
+- Remarks never count toward that, and nor do other people's arrivals, departures, invitations and
+  dismissals between races.
+- Your queue holds at most 64 KiB of chatter. Once it has 256 KiB of other messages, it takes no
+  more of those but the line that says you've fallen too far behind.
 
-**That doesn't make a flood of chatter harmless.** It fills your connection, and your race's
-messages wait behind it. At 5 KB/s you can lose a turn that way, and if you stop reading for several
-races you can be disconnected where you otherwise wouldn't be. REVIEWS.md has the cases.
-
-Only tested: that someone who keeps up misses no chatter, that nothing but chatter is skipped, and
-that your moves are still read while your connection is full.
+Only tested: that your turn reaches you within 5 seconds in a flood, that someone who keeps up
+misses no ordinary chatter, that the news of watchers at a finish counts as chatter, that nothing
+but chatter is skipped, and that your moves are still read while your connection is full.
 
 **Computers**
 
