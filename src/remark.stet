@@ -29,10 +29,11 @@ pub spec fn has_only_rows_from(speaker: Str, text: Str) -> Bool {
 // how its next row began.
 pub fn quote(speaker: Str, words: Str) -> Text {
   require speaker.size <= command.max_name_size and not speaker.has('\n')
+  require words.size <= max_size
   proved require every byte in words.bytes { byte is ' '..='~' }
 
   claim has_only_rows_from(speaker, result)
-  claim terminates
+  decreases words.size
 
   prefix = "{speaker} says: "
   width = screen_width - prefix.size
