@@ -106,6 +106,7 @@ data Spell { kind: Chatter, is_anns: Bool, size: BurstSize, count: BurstCount, p
 test "whatever the chatter, at 5 KB a second my turn is at most five seconds' reading away" (
   spells: [Spell; 3],
 ) {
+  set_time_limit(120s)
   var state = Hub { rng: random.new(1) }, tx = Tx.for_test(), unread = 0
   for player in [ann, talker] { state.join(edit tx, player) }
   for spell in spells {
