@@ -1208,3 +1208,111 @@ test "with my socket full, a line of 1,025 bytes is too long, and cuts no messag
     expect receive("bob") == "ann has gone home.\n"
   })
 }
+
+// ann races alone, and has yet to write her sign.
+fn ann_starts() { _ = send("ann", "join ann\nstart\n") }
+
+// It's her turn in the first round.
+fn ann_gets_ready() {
+  ann_starts()
+  _ = send("ann", "write smal rtoe rnsea\nready\n")
+}
+
+// She has ridden to MAR, and may take letters back.
+fn ann_rides_to_mar() {
+  ann_gets_ready()
+  _ = send("ann", "show 2 3 9\n")
+}
+
+// It's her turn in the second round, and cy is watching.
+fn cy_watches_ann_in_mar() {
+  ann_rides_to_mar()
+  _ = send("ann", "back 12 10\n")
+  expect send("cy", "join cy\n").ends_with("You can watch it, and be in the next.\n")
+}
+
+test "a bad sign is refused with the reason, and spaces in a good one are dropped" with scenarios {
+  with_server(() => {
+    ann_starts()
+    expect send("ann", "write mar\n") == "Sorry, a sign has to spell at least 3 towns.\n"
+    expect send("ann", "write smal-rtoe\n") == "Sorry, a sign holds up to 14 letters, A to Z.\n"
+    expect send("ann", "pass\n")
+      == "Sorry, it's time to write your sign. Type: write LETTERS, then: ready.\n"
+    expect send("ann", "write smal rtoe rnsea\n") == """
+      You're in NOWHERE, and your sign is:
+        S   M   A   L   R   T   O   E   R   N   S   E   A
+        1   2   3   4   5   6   7   8   9  10  11  12  13
+      Spells, down the road: MAR TON MORE ALNE ALTON STORE MARNE TORNE MALEN MALTON
+      Write it again, or type: ready
+
+      """
+  })
+}
+
+test "a bad request is refused with the reason, and doesn't use up the turn" with scenarios {
+  with_server(() => {
+    ann_gets_ready()
+    expect send("ann", "show paris\n") == "Sorry, there's no such town on the map.\n"
+    expect send("ann", "show nowhere\n") == "Sorry, your sign can't spell that town now.\n"
+    for line in ["show mar ton\n", "show 2 3 15\n"] {
+      expect send("ann", line)
+        == "Sorry, give letters by the numbers under them, with spaces between.\n"
+    }
+
+    expect send("ann", "show 5 3 2\n")
+      == "Sorry, those numbers don't spell a town, left to right, in letters you still have.\n"
+
+    report = send("ann", "show 2 3 9\n")
+    expect report.starts_with("ann holds up MAR.\n")
+    expect report.contains("\nYou're in MAR, and your sign is:\n")
+  })
+}
+
+test "a bad choice of letters is refused with the reason, and doesn't use up the chance"
+    with scenarios {
+  with_server(() => {
+    ann_rides_to_mar()
+    expect send("ann", "back 1 4 5 6\n") == "Sorry, you get only 3 letters back.\n"
+    for line in ["back 2\n", "back 1 1\n", "back 14\n"] {
+      expect send("ann", line) == "Sorry, each number has to be a different crossed-out letter's.\n"
+    }
+
+    (_, round) = send("ann", "back 12 10\n").cut_text("== Round 2 of 8 ==")
+    expect round?.contains("\nSpells, down the road: MARNE\nSpells, off your way: MAR\n") == true
+  })
+}
+
+test "a watcher has no sign, and no place on the map" with scenarios {
+  with_server(() => {
+    cy_watches_ann_in_mar()
+    expect send("cy", "sign\n") == "Sorry, you aren't in a race right now.\n"
+    map = send("cy", "map\n")
+    expect map.contains(" MAR 94 ") and not map.has('[')
+    expect send("ann", "map\n") == map.replace(" MAR 94 ", "[MAR 94]")
+  })
+}
+
+test "racers and watchers are told of a shutdown" with scenarios {
+  with_server(() => {
+    cy_watches_ann_in_mar()
+    since = checkpoint()
+    send_sigterm()
+    expect since.exit_codes() == [0]
+    for name in ["ann", "cy"] {
+      reply = write_bytes(name, "", 1s)
+      expect reply.is_closed() and reply.bytes() == "Sorry, the server is shutting down.\n".bytes
+    }
+  })
+}
+
+test "someone may quit without joining" with scenarios {
+  with_server(() => {
+    reply = write_bytes("stranger", "quit\n", 1s)
+    expect reply.is_closed() and reply.bytes().utf8_lossy() == """
+      ANYWHERE WILL DO, a word race to the coast.
+      Type: join NAME [ROOM], or: help
+      Safe travels.
+
+      """
+  })
+}
