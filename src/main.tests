@@ -15,6 +15,16 @@ fn send(connection: Str, text: Str) -> Text {
 
 fn receive(connection: Str) -> Text { send(connection, "") }
 
+// Has these people join in order, each on the connection of that name, and read of one another.
+// With no `room`, they get the default one.
+fn join(names: [Str], room: Str = "") {
+  for name in names {
+    expect send(name, "join {name} {room}\n").contains("Welcome, {name}.")
+  }
+
+  for name in names[..names.size - 1] { _ = receive(name) }
+}
+
 test "players hear who comes and goes in their own room only" with scenarios {
   with_server(() => {
     expect receive("ann").starts_with("ANYWHERE WILL DO")
@@ -69,7 +79,7 @@ test "of eight who join at once, six get in" with scenarios {
 
 test "a shutdown doesn't wait for an idle player" with scenarios {
   with_server(() => {
-    _ = send("ann", "join ann\n")
+    join(["ann"])
     since = checkpoint()
     send_sigterm()
     expect since.exit_codes() == [0]
@@ -79,7 +89,7 @@ test "a shutdown doesn't wait for an idle player" with scenarios {
 
 // Starts a race in which everyone has written the same sign, and nobody is ready yet.
 fn write_signs(names: [Str]) {
-  for name in names { _ = send(name, "join {name}\n") }
+  join(names)
   _ = send(names[0], "start\n")
   for name in names { _ = send(name, "write smalrtoernsea\n") }
 }
@@ -166,7 +176,7 @@ fn turns_in_a_race(names: [Str]) -> List<Text> {
 test "the first turn goes around from race to race" with scenarios {
   with_server(() => {
     names = ["ann", "bob", "cy"]
-    for name in names { _ = send(name, "join {name}\n") }
+    join(names)
     races = List.filled_by(4, _ => turns_in_a_race(names))
     expect races.map(rounds => rounds[0])
       == ["ann bob cy", "bob cy ann", "cy ann bob", "ann bob cy"]
@@ -176,21 +186,21 @@ test "the first turn goes around from race to race" with scenarios {
 
 test "the first turn goes on from someone who has left" with scenarios {
   with_server(() => {
-    for name in ["ann", "bob", "cy"] { _ = send(name, "join {name}\n") }
+    join(["ann", "bob", "cy"])
     for _ in 0..2 { _ = turns_in_a_race(["ann", "bob", "cy"]) }
     _ = send("bob", "quit\n")
-    _ = send("dee", "join dee\n")
+    join(["dee"])
     expect turns_in_a_race(["ann", "cy", "dee"])[0] == "cy dee ann"
   })
 }
 
 test "someone who comes back counts as newly joined" with scenarios {
   with_server(() => {
-    for name in ["ann", "bob"] { _ = send(name, "join {name}\n") }
+    join(["ann", "bob"])
     for _ in 0..2 { _ = turns_in_a_race(["ann", "bob"]) }
     _ = send("bob", "quit\n")
     close("bob")
-    _ = send("bob", "join bob\n")
+    join(["bob"])
     expect turns_in_a_race(["ann", "bob"])[0] == "bob ann"
   })
 }
@@ -217,7 +227,7 @@ test "cars aren't said to wait for someone who has gone home" with scenarios {
 test "a race that everyone has left has no standings" with scenarios {
   with_server(() => {
     write_signs(["ann"])
-    _ = send("eve", "join eve\n")
+    join(["eve"])
     _ = send("ann", "quit\n")
     expect receive("eve") == """
       ann has gone home.
@@ -251,7 +261,7 @@ test "a stranger who keeps coming and going can't cost a slow reader the race" w
 test "a stranger who keeps coming and going can't throw anyone out between races" with scenarios {
   pause = each(30s, 110m)
   with_server(() => {
-    _ = send("ann", "join ann\n")
+    join(["ann"])
     come_and_go(4000)
     wait(pause)
     _ = send("bob", "join bob\nstart\n")
@@ -266,7 +276,7 @@ test "a stranger who keeps coming and going can't throw anyone out between races
 
 test "someone who keeps up is told of every visit, when fifteen come at once" with scenarios {
   with_server(() => {
-    _ = send("ann", "join ann\n")
+    join(["ann"])
     for _ in 0..200 {
       _ = tasks.map_index(5, i => {
         for _ in 0..3 {
@@ -285,7 +295,7 @@ test "someone who keeps up is told of every visit, when fifteen come at once" wi
 test "a full socket doesn't keep a silent player's place for good, or delay a shutdown"
     with scenarios {
   with_server(() => {
-    _ = send("ann", "join ann\n")
+    join(["ann"])
     come_and_go(2000)
     wait(121m)
     expect send("cat", "join cat\n").contains("By the road: cat.\n")
@@ -484,8 +494,8 @@ test "nobody can tell what another player wrote, tried or took back" with scenar
 
 test "a bad invite or dismiss is refused, and nobody else is told" with scenarios {
   with_server(() => {
-    for name in ["ann", "bob"] { _ = send(name, "join {name}\n") }
-    expect send("ann", "invite easy\n") == "bob walks up.\neasy-1 walks up.\n"
+    join(["ann", "bob"])
+    expect send("ann", "invite easy\n") == "easy-1 walks up.\n"
     expect receive("bob") == "easy-1 walks up.\n"
     for line in ["invite\n", "invite hard\n"] {
       expect send("ann", line) == "Sorry, invite whom? Type: invite easy, or: invite sharp.\n"
@@ -514,7 +524,7 @@ test "a computer plays the race out for a watcher, and goes when the last person
     with scenarios {
   with_server(() => {
     expect send("ann", "join ann\ninvite easy\nstart\nready\n").contains("Your turn.")
-    _ = send("bob", "join bob\n")
+    join(["bob"])
     expect send("bob", "invite sharp\ndismiss easy-1\n")
       == "Sorry, a race is already on.\n".repeat(2)
     expect receive("ann") == ""
@@ -602,7 +612,7 @@ fn race_of_passes(people: [Str]) -> Text {
 test "a computer has its place in the order of turns, and only its sign is shown" with scenarios {
   with_server(() => {
     _ = send("ann", "join ann\ninvite easy\n")
-    _ = send("bob", "join bob\n")
+    join(["bob"])
     for first_turn in ["Your turn.", "It's easy-1's turn.", "It's bob's turn."] {
       lines = race_of_passes(["ann", "bob"]).lines()
       expect lines
@@ -622,7 +632,7 @@ test "a computer has its place in the order of turns, and only its sign is shown
 
 test "a computer gets the lowest number that no other has" with scenarios {
   with_server(() => {
-    _ = send("ann", "join ann\n")
+    join(["ann"])
     expect send("ann", "invite easy\ninvite sharp\n") == "easy-1 walks up.\nsharp-2 walks up.\n"
     expect send("ann", "dismiss easy-1\n") == "easy-1 has gone home.\n"
     expect send("ann", "invite sharp\nwho\n")
@@ -633,7 +643,7 @@ test "a computer gets the lowest number that no other has" with scenarios {
 test "a round against a sharp computer, as the player sees it" with scenarios {
   var alone = ""
   with_server(() => {
-    _ = send("ann", "join ann\n")
+    join(["ann"])
     alone = send("ann", "start\n")
   })
 
@@ -681,7 +691,7 @@ test "a computer plays the same whatever is on my sign" with scenarios {
 
 test "inviting and dismissing computers can't throw anyone out" with scenarios {
   with_server(() => {
-    for name in ["ann", "bob"] { _ = send(name, "join {name}\n") }
+    join(["ann", "bob"])
     for _ in 0..24 {  // Each time around is worth 9,750 bytes of notices.
       expect send("bob", "invite easy\ndismiss easy-1\n".repeat(250))
         == "easy-1 walks up.\neasy-1 has gone home.\n".repeat(250)
@@ -698,9 +708,8 @@ test "inviting and dismissing computers can't throw anyone out" with scenarios {
 
 test "a remark reaches the speaker's room, and isn't kept" with scenarios {
   with_server(() => {
-    for name in ["ann", "bob"] { _ = send(name, "join {name} diner\n") }
-    _ = send("cy", "join cy layby\n")
-    _ = receive("ann")
+    join(["ann", "bob"], "diner")
+    join(["cy"], "layby")
     expect send("ann", "say Ready when YOU are!\n") == "ann says: Ready when YOU are!\n"
     expect receive("bob") == "ann says: Ready when YOU are!\n"
     expect receive("cy") == ""
@@ -710,14 +719,9 @@ test "a remark reaches the speaker's room, and isn't kept" with scenarios {
   })
 }
 
-fn ann_and_bob_join() {
-  for name in ["ann", "bob"] { _ = send(name, "join {name}\n") }
-  _ = receive("ann")
-}
-
 test "a remark is tidied, and never taken for a command" with scenarios {
   with_server(() => {
-    ann_and_bob_join()
+    join(["ann", "bob"])
     _ = send("ann", "SAY   well,\t maybe  \r\n")
     expect receive("bob") == "ann says: well, maybe\n"
     for words in ["quit", "/ HTTP/1.1", "bob says: hi", "x".repeat(70)] {
@@ -730,7 +734,7 @@ test "a remark is tidied, and never taken for a command" with scenarios {
 test "only the speaker learns of a bad remark, and only an overlong line ends their connection"
     with scenarios {
   with_server(() => {
-    ann_and_bob_join()
+    join(["ann", "bob"])
     for rest in [
       "",
       " café",
@@ -755,10 +759,10 @@ test "only the speaker learns of a bad remark, and only an overlong line ends th
 
 // It's ann's turn in the first round, cy is watching, and all three have read everything.
 fn cy_watches_ann_and_bob() {
-  ann_and_bob_join()
+  join(["ann", "bob"])
   _ = send("ann", "start\nwrite smalrtoernsea\nready\n")
   _ = send("bob", "ready\n")
-  _ = send("cy", "join cy\n")
+  join(["cy"])
   _ = receive("ann")
 }
 
@@ -781,7 +785,7 @@ test "talking needs no turn and uses none, and watchers hear it" with scenarios 
 test "only watchers hear a watcher, until the race is over" with scenarios {
   with_server(() => {
     cy_watches_ann_and_bob()
-    _ = send("dee", "join dee\n")
+    join(["dee"])
     expect send("cy", "say show ALTON\n") == "cy says: show ALTON\n"
     expect receive("dee") == "cy says: show ALTON\n"
     expect receive("ann") == "" and receive("bob") == ""
@@ -824,8 +828,7 @@ test "a stranger can't talk, and computers don't answer" with scenarios {
 test "when everyone talks at once, they all hear the same, in the order it was said"
     with scenarios {
   with_server(() => {
-    for i in 0..4 { _ = send("p{i}", "join p{i}\n") }
-    for i in 0..4 { _ = receive("p{i}") }
+    join(["p0", "p1", "p2", "p3"])
     heard = simulate(only: [], () => tasks.map_index(4, i => send("p{i}", "say 1\nsay 2\nsay 3\n")))
     whole = List.filled_by(4, i => heard[i] + receive("p{i}"))
     for i in 0..4 {
@@ -850,7 +853,7 @@ fn bob_talks_and_talks() {
 
 test "someone who stops reading misses remarks, but not their race" with scenarios {
   with_server(() => {
-    ann_and_bob_join()
+    join(["ann", "bob"])
     bob_talks_and_talks()
     opening = send("bob", "start\n")
     bob_talks_and_talks()
@@ -863,10 +866,10 @@ test "someone who stops reading misses remarks, but not their race" with scenari
   })
 }
 
-// Unlike a named connection, this one can type without reading.
-fn connect_as_ann() -> net.Conn {
+// Unlike a named connection, the socket lets its player type without reading.
+fn join_by_socket(name: Str) -> net.Conn {
   socket = net.connect("127.0.0.1", 8090)
-  socket.add("join ann\n")
+  socket.add("join {name}\n")
   wait(1s)
   socket
 }
@@ -883,8 +886,8 @@ fn catch_up(socket: net.Conn) -> Text {
 fn race_without_reading(script: [(Str, Str)], is_noisy: Bool) -> (Text, Text) {
   var ann_heard = "", bob_heard = ""
   with_server(() => {
-    ann = connect_as_ann()
-    _ = send("bob", "join bob\n")
+    ann = join_by_socket("ann")
+    join(["bob"])
     if is_noisy { bob_talks_and_talks() }
     for (hers, his) in script {
       if is_noisy { flood(:talk) }
@@ -925,7 +928,7 @@ test "whoever types far ahead of their reading gets every reply, however their i
   )
   count = each(60, 250)  // Either fills the socket, and the larger would overflow an outbox too.
   with_server(() => {
-    ann = connect_as_ann()
+    ann = join_by_socket("ann")
     _ = catch_up(ann)
     ann.add("help\nsay {"hi".pad_end(200)}\n".repeat(count) + ending)
     Net.shutdown(ann)
@@ -937,8 +940,8 @@ test "whoever types far ahead of their reading gets every reply, however their i
 test "with a socket full of talk, I stay for as long as I accept some every two hours"
     with scenarios {
   with_server(() => {
-    ann = connect_as_ann()
-    _ = send("bob", "join bob\n")
+    ann = join_by_socket("ann")
+    join(["bob"])
     for accepts in [true, true, false] {
       bob_talks_and_talks()
       wait(110m)
@@ -993,8 +996,8 @@ test "after a flood, a slow reader learns of her turn within five seconds" with 
   set_time_limit(120s)
   kind = each(Flood.all)
   with_server(() => {
-    ann = connect_as_ann()
-    _ = send("bob", "join bob\n")
+    ann = join_by_socket("ann")
+    join(["bob"])
     (prompted_at, ready_at) = tasks.all(
       () => read_slowly(ann, "Your turn."),
       () => {
@@ -1018,7 +1021,7 @@ test "after a flood, a slow reader learns of her turn within five seconds" with 
 
 test "thirty remarks at once, and then two a second, all arrive in order" with scenarios {
   with_server(() => {
-    ann_and_bob_join()
+    join(["ann", "bob"])
     remarks = List.filled_by(40, number => number.zero_pad(200))
     var echo = send("bob", remarks[..30].map(words => "say {words}\n").join(""))
     for words in remarks[30..] {
@@ -1047,8 +1050,8 @@ fn pass_until_the_finish(ann: net.Conn) {
 fn twenty_unread_races(make_chatter: fn()) -> Text {
   var heard = ""
   with_server(() => {
-    ann = connect_as_ann()
-    _ = send("bob", "join bob\n")
+    ann = join_by_socket("ann")
+    join(["bob"])
     make_chatter()
     _ = send("bob", "invite sharp\n".repeat(4))
     for _ in 0..20 {
@@ -1086,7 +1089,7 @@ test "a long remark comes as lines of 80 characters at most, and each names its 
     ("{xs} ok", [xs, "ok"]),
   ]
   with_server(() => {
-    ann_and_bob_join()
+    join(["ann", "bob"])
     for (speaker, listener) in [("ann", "bob"), ("bob", "ann")] {
       for (words, pieces) in cases {
         lines = pieces.map(piece => "{speaker} says: {piece}\n").join("")
@@ -1105,7 +1108,7 @@ fn after_the_finish(name: Str) -> Text {
 test "when a race ends, I'm told of each watcher who joined after me and is still there"
     with scenarios {
   with_server(() => {
-    ann_and_bob_join()
+    join(["ann", "bob"])
     _ = send("bob", "start\n")
     _ = send("ann", "quit\n")
     expect receive("bob") == "ann has gone home.\n"
@@ -1122,9 +1125,9 @@ test "when a race ends, I'm told of each watcher who joined after me and is stil
 
 test "watchers are announced when all the racers quit, and not again" with scenarios {
   with_server(() => {
-    ann_and_bob_join()
+    join(["ann", "bob"])
     _ = send("bob", "start\n")
-    for name in ["cy", "di"] { _ = send(name, "join {name}\n") }
+    join(["cy", "di"])
     for name in ["ann", "bob"] { _ = send(name, "quit\n") }
     expect after_the_finish("cy") == "di walks up.\n" and after_the_finish("di") == ""
 
@@ -1144,8 +1147,8 @@ fn reach_anns_turn(ann: net.Conn) {
 
 test "a line of 1,024 bytes and CR LF doesn't hold up my next move" with scenarios {
   with_server(() => {
-    ann = connect_as_ann()
-    _ = send("bob", "join bob\n")
+    ann = join_by_socket("ann")
+    join(["bob"])
     bob_talks_and_talks()
     reach_anns_turn(ann)
     ann.add("say {"y".repeat(1020)}\r\nshow mar\r\n")
@@ -1174,8 +1177,8 @@ test "whatever has filled my socket, no allowed line holds up my next move" with
   set_time_limit(120s)
   filling = each(Filling.all)
   with_server(() => {
-    ann = connect_as_ann()
-    _ = send("bob", "join bob\n")
+    ann = join_by_socket("ann")
+    join(["bob"])
     fill_socket(ann, filling)
     reach_anns_turn(ann)
     for size in [6, 1022, 1023, 1024] {
@@ -1199,8 +1202,8 @@ test "with my socket full, a line of 1,025 bytes is too long, and cuts no messag
     with scenarios {
   ending = each("\n", "\r\n", "y")  // Until there's a 1,026th byte, the listener waits for more.
   with_server(() => {
-    ann = connect_as_ann()
-    _ = send("bob", "join bob\n")
+    ann = join_by_socket("ann")
+    join(["bob"])
     bob_talks_and_talks()
     ann.add("say {"y".repeat(1021)}{ending}")
     expect receive("bob") == ""
@@ -1209,13 +1212,9 @@ test "with my socket full, a line of 1,025 bytes is too long, and cuts no messag
   })
 }
 
-// ann races alone, and has yet to write her sign.
-fn ann_starts() { _ = send("ann", "join ann\nstart\n") }
-
-// It's her turn in the first round.
+// ann races alone, and it's her turn in the first round.
 fn ann_gets_ready() {
-  ann_starts()
-  _ = send("ann", "write smal rtoe rnsea\nready\n")
+  _ = send("ann", "join ann\nstart\nwrite smal rtoe rnsea\nready\n")
 }
 
 // She has ridden to MAR, and may take letters back.
@@ -1233,7 +1232,7 @@ fn cy_watches_ann_in_mar() {
 
 test "a bad sign is refused with the reason, and spaces in a good one are dropped" with scenarios {
   with_server(() => {
-    ann_starts()
+    _ = send("ann", "join ann\nstart\n")
     expect send("ann", "write mar\n") == "Sorry, a sign has to spell at least 3 towns.\n"
     expect send("ann", "write smal-rtoe\n") == "Sorry, a sign holds up to 14 letters, A to Z.\n"
     expect send("ann", "pass\n")
