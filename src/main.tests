@@ -155,29 +155,56 @@ test "a latecomer watches, and is in the next race" with scenarios {
   })
 }
 
-// Plays a race in which everyone passes, and returns the order of turns in each round.
-fn turns_in_a_race(names: [Str]) -> List<Text> {
-  _ = send(names[0], "start\n")
-  for name in names { _ = send(name, "ready\n") }
-  var heard = ""
+// Plays a race in which these people pass at each turn, and returns all that the first is sent. If
+// ann's socket is given, she types on that and reads nothing.
+fn race_of_passes(names: [Str], anns_socket: read net.Conn? = none) -> Text {
+  host = names[0]
+  var heard = send(host, "start\n")
+  for name in names { heard.add(overhear(host, name, "ready\n", anns_socket)) }
   while not heard.contains("== Finish ==") {
-    for name in names {
-      reply = send(name, "pass\n")
-      if name == names[0] { heard.add(reply) }
-    }
+    name =
+      names.first_where(each => heard.ends_with("It's {each}'s turn.  (60 seconds)\n")) else host
+    expect name != host or heard.ends_with("Your turn. Type: show TOWN, or: pass  (60 seconds)\n")
+    heard.add(overhear(host, name, "pass\n", anns_socket))
   }
 
-  heard.lines()
+  heard
+}
+
+// Has `name` type the line, and returns what `host` is sent.
+fn overhear(host: Str, name: Str, line: Str, anns_socket: read net.Conn?) -> Text {
+  if name == host { return send(host, line) }
+  if name == "ann" and anns_socket is some(socket) {
+    socket.add(line)
+  } else {
+    _ = send(name, line)
+  }
+
+  receive(host)
+}
+
+// Plays a race, and returns the order of turns in each round.
+fn order_of_turns(names: [Str]) -> List<Text> {
+  race_of_passes(names)
+    .lines()
     .filter_map(line => line.strip_suffix(" passes."))
     .chunks(names.size)
     .map(round => round.join(" "))
+}
+
+test "a pass out of turn is refused, and nobody else is told" with scenarios {
+  with_server(() => {
+    cy_watches_ann_and_bob()
+    expect send("bob", "pass\n") == "Sorry, it isn't your turn.\n"
+    expect receive("ann") == "" and receive("cy") == ""
+  })
 }
 
 test "the first turn goes around from race to race" with scenarios {
   with_server(() => {
     names = ["ann", "bob", "cy"]
     join(names)
-    races = List.filled_by(4, _ => turns_in_a_race(names))
+    races = List.filled_by(4, _ => order_of_turns(names))
     expect races.map(rounds => rounds[0])
       == ["ann bob cy", "bob cy ann", "cy ann bob", "ann bob cy"]
     expect races[1][1] == "cy ann bob"
@@ -187,21 +214,21 @@ test "the first turn goes around from race to race" with scenarios {
 test "the first turn goes on from someone who has left" with scenarios {
   with_server(() => {
     join(["ann", "bob", "cy"])
-    for _ in 0..2 { _ = turns_in_a_race(["ann", "bob", "cy"]) }
+    for _ in 0..2 { _ = order_of_turns(["ann", "bob", "cy"]) }
     _ = send("bob", "quit\n")
     join(["dee"])
-    expect turns_in_a_race(["ann", "cy", "dee"])[0] == "cy dee ann"
+    expect order_of_turns(["ann", "cy", "dee"])[0] == "cy dee ann"
   })
 }
 
 test "someone who comes back counts as newly joined" with scenarios {
   with_server(() => {
     join(["ann", "bob"])
-    for _ in 0..2 { _ = turns_in_a_race(["ann", "bob"]) }
+    for _ in 0..2 { _ = order_of_turns(["ann", "bob"]) }
     _ = send("bob", "quit\n")
     close("bob")
     join(["bob"])
-    expect turns_in_a_race(["ann", "bob"])[0] == "bob ann"
+    expect order_of_turns(["ann", "bob"])[0] == "bob ann"
   })
 }
 
@@ -594,19 +621,6 @@ test "when people join and invite all at once, the people get the places" with s
     roll_call = send("p0", "who\n").lines().last() else panic("who has no reply")
     expect roll_call.count(" p") == 4 and roll_call.count(" easy-") == 2
   })
-}
-
-// Plays a race in which these people pass, and returns all that the first of them is sent.
-fn race_of_passes(people: [Str]) -> Text {
-  var heard = send(people[0], "start\n")
-  for line in ["ready\n"] + List.filled(16, "pass\n") {
-    for name in people {
-      reply = send(name, line)
-      if name == people[0] { heard.add(reply) }
-    }
-  }
-
-  heard
 }
 
 test "a computer has its place in the order of turns, and only its sign is shown" with scenarios {
@@ -1035,17 +1049,6 @@ test "thirty remarks at once, and then two a second, all arrive in order" with s
   })
 }
 
-// Both pass every turn. ann reads nothing, so bob tells her when.
-fn pass_until_the_finish(ann: net.Conn) {
-  var latest = receive("bob")
-  while not latest.contains("== Finish ==") {
-    is_anns_turn = latest.ends_with("It's ann's turn.  (60 seconds)\n")
-    expect is_anns_turn or latest.contains("Your turn.")
-    if is_anns_turn { ann.add("pass\n") }
-    latest = send("bob", if is_anns_turn { "" } else { "pass\n" })
-  }
-}
-
 // Returns all that ann finds when she reads at last, from the first race on.
 fn twenty_unread_races(make_chatter: fn()) -> Text {
   var heard = ""
@@ -1054,12 +1057,7 @@ fn twenty_unread_races(make_chatter: fn()) -> Text {
     join(["bob"])
     make_chatter()
     _ = send("bob", "invite sharp\n".repeat(4))
-    for _ in 0..20 {
-      _ = send("bob", "start\nready\n")
-      ann.add("ready\n")
-      pass_until_the_finish(ann)
-    }
-
+    for _ in 0..20 { _ = race_of_passes(["bob", "ann"], anns_socket: ann) }
     heard = catch_up(ann)
     expect heard.count("== Finish ==") == 20
     ann.add("who\n")
@@ -1163,13 +1161,7 @@ fn fill_socket(ann: net.Conn, filling: Filling) {
   match filling {
     :talk => bob_talks_and_talks()
     :replies => ann.add("help\n".repeat((250 << 10) / command.help_text.size))
-    :races => {
-      for _ in 0..40 {
-        _ = send("bob", "start\nready\n")
-        ann.add("ready\n")
-        pass_until_the_finish(ann)
-      }
-    }
+    :races => for _ in 0..40 { _ = race_of_passes(["bob", "ann"], anns_socket: ann) }
   }
 }
 
