@@ -267,8 +267,9 @@ test "a race that everyone has left has no standings" with scenarios {
   })
 }
 
-// Each visit is worth 51 bytes of notices. They come slowly enough to be sent, and fill a socket.
-fn come_and_go(visits: Int) {
+// A stranger comes and goes, slowly enough that no news of it is skipped. Between races each visit
+// makes 51 bytes, so 1,300 fill the socket of anyone who isn't reading.
+fn fill_sockets_with_visits(visits: Int) {
   for _ in 0..visits {
     _ = send("stranger", "join troublemaker\nquit\n")
     close("stranger")
@@ -279,7 +280,7 @@ fn come_and_go(visits: Int) {
 test "a stranger who keeps coming and going can't cost a slow reader the race" with scenarios {
   with_server(() => {
     write_signs(["ann"])
-    come_and_go(3000)
+    fill_sockets_with_visits(3000)  // They would fill hers, if she were told of them.
     expect receive("ann").last_bytes(40) == ""
     expect send("ann", "ready\n").contains("Your turn.")
   })
@@ -289,7 +290,7 @@ test "a stranger who keeps coming and going can't throw anyone out between races
   pause = each(30s, 110m)
   with_server(() => {
     join(["ann"])
-    come_and_go(4000)
+    fill_sockets_with_visits(4000)
     wait(pause)
     _ = send("bob", "join bob\nstart\n")
 
@@ -323,11 +324,11 @@ test "a full socket doesn't keep a silent player's place for good, or delay a sh
     with scenarios {
   with_server(() => {
     join(["ann"])
-    come_and_go(2000)
+    fill_sockets_with_visits(2000)
     wait(121m)
     expect send("cat", "join cat\n").contains("By the road: cat.\n")
 
-    come_and_go(2000)
+    fill_sockets_with_visits(2000)
     since = checkpoint()
     send_sigterm()
     expect since.exit_codes() == [0] and checkpoint().at - since.at <= 4000
@@ -858,7 +859,7 @@ const bobs_long_remark = [70, 70, 60].map(size => "bob says: {"x".repeat(size)}\
 
 // bob makes 230 KB of remarks, which fills the socket and the outbox of anyone who isn't reading.
 // He takes four minutes over it, since most of a flood wouldn't be sent.
-fn bob_talks_and_talks() {
+fn fill_sockets_with_talk() {
   for _ in 0..20 {
     wait(12s)
     expect send("bob", "say {long_remark}\n".repeat(50)).count(bobs_long_remark) == 50
@@ -868,9 +869,9 @@ fn bob_talks_and_talks() {
 test "someone who stops reading misses remarks, but not their race" with scenarios {
   with_server(() => {
     join(["ann", "bob"])
-    bob_talks_and_talks()
+    fill_sockets_with_talk()
     opening = send("bob", "start\n")
-    bob_talks_and_talks()
+    fill_sockets_with_talk()
 
     backlog = receive("ann")
     expect backlog.replace(bobs_long_remark, "") == opening
@@ -902,9 +903,9 @@ fn race_without_reading(script: [(Str, Str)], is_noisy: Bool) -> (Text, Text) {
   with_server(() => {
     ann = join_by_socket("ann")
     join(["bob"])
-    if is_noisy { bob_talks_and_talks() }
+    if is_noisy { fill_sockets_with_talk() }
     for (hers, his) in script {
-      if is_noisy { flood(:talk) }
+      if is_noisy { flood_without_filling_sockets(:talk) }
       ann.add(hers)
       wait(1s)
       bob_heard.add(send("bob", his))
@@ -957,7 +958,7 @@ test "with a socket full of talk, I stay for as long as I accept some every two 
     ann = join_by_socket("ann")
     join(["bob"])
     for accepts in [true, true, false] {
-      bob_talks_and_talks()
+      fill_sockets_with_talk()
       wait(110m)
       ann.add("who\n")
       expect send("bob", "who\n") == "By the road: ann, bob.\n"
@@ -971,19 +972,20 @@ test "with a socket full of talk, I stay for as long as I accept some every two 
 
 type Flood = talk | computers | visits | noisy_visits
 
-// bob or a stranger makes chatter at full speed, and bob reads all that he's sent of it.
-fn flood(kind: Flood) {
+// bob or a stranger makes chatter at full speed, and bob reads all that he's sent of it. So much of
+// it is skipped that the rest doesn't fill a socket.
+fn flood_without_filling_sockets(kind: Flood) {
   match kind {
     :talk => for _ in 0..10 { _ = send("bob", "say {long_remark}\n".repeat(250)) }
     :computers => for _ in 0..15 {
       _ = send("bob", "invite easy\ndismiss easy-1\n".repeat(1000))
     }
-    :visits => flood_with_visits("")
-    :noisy_visits => flood_with_visits("say {long_remark}\n")
+    :visits => visit_at_full_speed("")
+    :noisy_visits => visit_at_full_speed("say {long_remark}\n")
   }
 }
 
-fn flood_with_visits(lines: Str) {
+fn visit_at_full_speed(lines: Str) {
   for _ in 0..60 {
     for _ in 0..200 {
       stranger = net.connect("127.0.0.1", 8090)
@@ -1015,10 +1017,10 @@ test "after a flood, a slow reader learns of her turn within five seconds" with 
     (prompted_at, ready_at) = tasks.all(
       () => read_slowly(ann, "Your turn."),
       () => {
-        if kind is not :talk { flood(kind) }
+        if kind is not :talk { flood_without_filling_sockets(kind) }
         _ = send("bob", "start\n")
         ann.add("write smalrtoernsea\nready\n")
-        if kind is :talk { flood(kind) }
+        if kind is :talk { flood_without_filling_sockets(kind) }
         now = Clock.monotonic()
         expect send("bob", "ready\n").contains("bob is ready.\n")
         now
@@ -1070,8 +1072,11 @@ fn twenty_unread_races(make_chatter: fn()) -> Text {
 test "after any flood, someone who isn't reading still gets twenty races whole" with scenarios {
   set_time_limit(120s)
   in_silence = twenty_unread_races(() => {})
-  for kind in Flood.all { expect twenty_unread_races(() => flood(kind)) == in_silence }
-  expect twenty_unread_races(bob_talks_and_talks) == in_silence
+  for kind in Flood.all {
+    expect twenty_unread_races(() => flood_without_filling_sockets(kind)) == in_silence
+  }
+
+  expect twenty_unread_races(fill_sockets_with_talk) == in_silence
 }
 
 test "a long remark comes as lines of 80 characters at most, and each names its speaker"
@@ -1147,7 +1152,7 @@ test "a line of 1,024 bytes and CR LF doesn't hold up my next move" with scenari
   with_server(() => {
     ann = join_by_socket("ann")
     join(["bob"])
-    bob_talks_and_talks()
+    fill_sockets_with_talk()
     reach_anns_turn(ann)
     ann.add("say {"y".repeat(1020)}\r\nshow mar\r\n")
     expect receive("bob").starts_with("ann holds up MAR.\n")
@@ -1157,9 +1162,9 @@ test "a line of 1,024 bytes and CR LF doesn't hold up my next move" with scenari
 type Filling = talk | replies | races
 
 // Leaves ann with a full socket, but under 256 KiB behind apart from chatter.
-fn fill_socket(ann: net.Conn, filling: Filling) {
+fn fill_anns_socket(ann: net.Conn, filling: Filling) {
   match filling {
-    :talk => bob_talks_and_talks()
+    :talk => fill_sockets_with_talk()
     :replies => ann.add("help\n".repeat((250 << 10) / command.help_text.size))
     :races => for _ in 0..40 { _ = race_of_passes(["bob", "ann"], anns_socket: ann) }
   }
@@ -1171,7 +1176,7 @@ test "whatever has filled my socket, no allowed line holds up my next move" with
   with_server(() => {
     ann = join_by_socket("ann")
     join(["bob"])
-    fill_socket(ann, filling)
+    fill_anns_socket(ann, filling)
     reach_anns_turn(ann)
     for size in [6, 1022, 1023, 1024] {
       for ending in ["\n", "\r\n"] {
@@ -1196,7 +1201,7 @@ test "with my socket full, a line of 1,025 bytes is too long, and cuts no messag
   with_server(() => {
     ann = join_by_socket("ann")
     join(["bob"])
-    bob_talks_and_talks()
+    fill_sockets_with_talk()
     ann.add("say {"y".repeat(1021)}{ending}")
     expect receive("bob") == ""
     expect catch_up(ann).ends_with("{bobs_long_remark}Sorry, that line is too long.\n")
