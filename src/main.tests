@@ -3,26 +3,18 @@ import net
 import tasks
 import server/scenarios { checkpoint, close, send_sigterm, wait, write_bytes }
 import ./command
+import ./scenes/helpers/chatter {
+  Flood, bobs_long_remark, fill_sockets_with_talk, fill_sockets_with_visits,
+  flood_without_filling_sockets,
+}
+import ./scenes/helpers/clients { catch_up, join, join_by_socket, receive, send }
+import ./scenes/helpers/races {
+  ann_gets_ready, ann_rides_to_mar, both_show_alton, cy_watches_ann_and_bob, cy_watches_ann_in_mar,
+  race_of_passes, write_signs,
+}
 
-fn with_server(scenario: fn()) {
+pub fn with_server(scenario: fn()) {
   scenarios.run(main, settings: ["--listen", "127.0.0.1:8090", "--seed", "7"], scenario)
-}
-
-// Sends text on the named connection, which stays open, and returns what arrives within a second.
-fn send(connection: Str, text: Str) -> Text {
-  write_bytes(connection, text, 1s).bytes().utf8_lossy()
-}
-
-fn receive(connection: Str) -> Text { send(connection, "") }
-
-// Has these people join in order, each on the connection of that name, and read of one another.
-// With no `room`, they get the default one.
-fn join(names: [Str], room: Str = "") {
-  for name in names {
-    expect send(name, "join {name} {room}\n").contains("Welcome, {name}.")
-  }
-
-  for name in names[..names.size - 1] { _ = receive(name) }
 }
 
 test "players hear who comes and goes in their own room only" with scenarios {
@@ -87,13 +79,6 @@ test "a shutdown doesn't wait for an idle player" with scenarios {
   })
 }
 
-// Starts a race in which everyone has written the same sign, and nobody is ready yet.
-fn write_signs(names: [Str]) {
-  join(names)
-  _ = send(names[0], "start\n")
-  for name in names { _ = send(name, "write smalrtoernsea\n") }
-}
-
 test "a round, as the players see it" with scenarios {
   with_server(() => {
     write_signs(["ann", "bob", "cat"])
@@ -153,34 +138,6 @@ test "a latecomer watches, and is in the next race" with scenarios {
     expect send("bob", "pass\n").starts_with("Sorry, no race is on.")
     expect send("bob", "start\nready\n").contains("Your turn.")
   })
-}
-
-// Plays a race in which these people pass at each turn, and returns all that the first is sent. If
-// ann's socket is given, she types on that and reads nothing.
-fn race_of_passes(names: [Str], anns_socket: read net.Conn? = none) -> Text {
-  host = names[0]
-  var heard = send(host, "start\n")
-  for name in names { heard.add(overhear(host, name, "ready\n", anns_socket)) }
-  while not heard.contains("== Finish ==") {
-    name =
-      names.first_where(each => heard.ends_with("It's {each}'s turn.  (60 seconds)\n")) else host
-    expect name != host or heard.ends_with("Your turn. Type: show TOWN, or: pass  (60 seconds)\n")
-    heard.add(overhear(host, name, "pass\n", anns_socket))
-  }
-
-  heard
-}
-
-// Has `name` type the line, and returns what `host` is sent.
-fn overhear(host: Str, name: Str, line: Str, anns_socket: read net.Conn?) -> Text {
-  if name == host { return send(host, line) }
-  if name == "ann" and anns_socket is some(socket) {
-    socket.add(line)
-  } else {
-    _ = send(name, line)
-  }
-
-  receive(host)
 }
 
 // Plays a race, and returns the order of turns in each round.
@@ -265,16 +222,6 @@ test "a race that everyone has left has no standings" with scenarios {
 
       """
   })
-}
-
-// A stranger comes and goes, slowly enough that no news of it is skipped. Between races each visit
-// makes 51 bytes, so 1,300 fill the socket of anyone who isn't reading.
-fn fill_sockets_with_visits(visits: Int) {
-  for _ in 0..visits {
-    _ = send("stranger", "join troublemaker\nquit\n")
-    close("stranger")
-    wait(50ms)
-  }
 }
 
 test "a stranger who keeps coming and going can't cost a slow reader the race" with scenarios {
@@ -374,16 +321,6 @@ test "players have 90 seconds to take letters back" with scenarios {
     wait(2s)
     expect receive("ann").starts_with("ann ran out of time.\n\n== Round 2 of 8 ==")
   })
-}
-
-// ann rides to ALTON, and bob is left behind. Both may take letters back, and have read everything.
-fn both_show_alton() {
-  write_signs(["ann", "bob"])
-  for line in ["ready\n", "show alton\n"] {
-    for name in ["ann", "bob"] { _ = send(name, line) }
-  }
-
-  _ = receive("ann")
 }
 
 test "keep takes no letters back, and uses up the chance" with scenarios {
@@ -772,15 +709,6 @@ test "only the speaker learns of a bad remark, and only an overlong line ends th
   })
 }
 
-// It's ann's turn in the first round, cy is watching, and all three have read everything.
-fn cy_watches_ann_and_bob() {
-  join(["ann", "bob"])
-  _ = send("ann", "start\nwrite smalrtoernsea\nready\n")
-  _ = send("bob", "ready\n")
-  join(["cy"])
-  _ = receive("ann")
-}
-
 test "talking needs no turn and uses none, and watchers hear it" with scenarios {
   with_server(() => {
     cy_watches_ann_and_bob()
@@ -854,18 +782,6 @@ test "when everyone talks at once, they all hear the same, in the order it was s
   })
 }
 
-const long_remark = "x".repeat(200)
-const bobs_long_remark = [70, 70, 60].map(size => "bob says: {"x".repeat(size)}\n").join("")
-
-// bob makes 230 KB of remarks, which fills the socket and the outbox of anyone who isn't reading.
-// He takes four minutes over it, since most of a flood wouldn't be sent.
-fn fill_sockets_with_talk() {
-  for _ in 0..20 {
-    wait(12s)
-    expect send("bob", "say {long_remark}\n".repeat(50)).count(bobs_long_remark) == 50
-  }
-}
-
 test "someone who stops reading misses remarks, but not their race" with scenarios {
   with_server(() => {
     join(["ann", "bob"])
@@ -879,21 +795,6 @@ test "someone who stops reading misses remarks, but not their race" with scenari
       and 300 < backlog.count(bobs_long_remark) < 1000
     expect send("ann", "ready\n") == "ann is ready.\n"
   })
-}
-
-// Unlike a named connection, the socket lets its player type without reading.
-fn join_by_socket(name: Str) -> net.Conn {
-  socket = net.connect("127.0.0.1", 8090)
-  socket.add("join {name}\n")
-  wait(1s)
-  socket
-}
-
-// Reads until nothing has arrived for a second.
-fn catch_up(socket: net.Conn) -> Text {
-  var bytes = List<u8>()
-  while tasks.limit_waits(1s, () => Net.read(socket, edit bytes, 1 << 16)) is :ok(_) {}
-  bytes.utf8_lossy()
 }
 
 // ann types these lines and reads nothing, and bob answers with his. Returns all that each is sent,
@@ -968,33 +869,6 @@ test "with a socket full of talk, I stay for as long as I accept some every two 
     wait(11m)
     expect receive("bob") == "ann has gone home.\n"
   })
-}
-
-type Flood = talk | computers | visits | noisy_visits
-
-// bob or a stranger makes chatter at full speed, and bob reads all that he's sent of it. So much of
-// it is skipped that the rest doesn't fill a socket.
-fn flood_without_filling_sockets(kind: Flood) {
-  match kind {
-    :talk => for _ in 0..10 { _ = send("bob", "say {long_remark}\n".repeat(250)) }
-    :computers => for _ in 0..15 {
-      _ = send("bob", "invite easy\ndismiss easy-1\n".repeat(1000))
-    }
-    :visits => visit_at_full_speed("")
-    :noisy_visits => visit_at_full_speed("say {long_remark}\n")
-  }
-}
-
-fn visit_at_full_speed(lines: Str) {
-  for _ in 0..60 {
-    for _ in 0..200 {
-      stranger = net.connect("127.0.0.1", 8090)
-      stranger.add("join troublemaker\n{lines}quit\n")
-      _ = catch_up(stranger)
-    }
-
-    _ = receive("bob")
-  }
 }
 
 // Reads 500 bytes every tenth of a second, and returns when `wanted` was read.
@@ -1207,24 +1081,6 @@ test "with my socket full, a line of 1,025 bytes is too long, and cuts no messag
     expect catch_up(ann).ends_with("{bobs_long_remark}Sorry, that line is too long.\n")
     expect receive("bob") == "ann has gone home.\n"
   })
-}
-
-// ann races alone, and it's her turn in the first round.
-fn ann_gets_ready() {
-  _ = send("ann", "join ann\nstart\nwrite smal rtoe rnsea\nready\n")
-}
-
-// She has ridden to MAR, and may take letters back.
-fn ann_rides_to_mar() {
-  ann_gets_ready()
-  _ = send("ann", "show 2 3 9\n")
-}
-
-// It's her turn in the second round, and cy is watching.
-fn cy_watches_ann_in_mar() {
-  ann_rides_to_mar()
-  _ = send("ann", "back 12 10\n")
-  expect send("cy", "join cy\n").ends_with("You can watch it, and be in the next.\n")
 }
 
 test "a bad sign is refused with the reason, and spaces in a good one are dropped" with scenarios {
