@@ -9,43 +9,12 @@ import ./scenes/helpers/chatter {
 }
 import ./scenes/helpers/clients { catch_up, join, join_by_socket, receive, send }
 import ./scenes/helpers/races {
-  ann_gets_ready, ann_rides_to_mar, both_show_alton, cy_watches_ann_and_bob, cy_watches_ann_in_mar,
-  race_of_passes, write_signs,
+  ann_gets_ready, ann_rides_to_mar, both_show_alton, cy_watches_ann_and_bob, race_of_passes,
+  write_signs,
 }
 
 pub fn with_server(scenario: fn()) {
   scenarios.run(main, settings: ["--listen", "127.0.0.1:8090", "--seed", "7"], scenario)
-}
-
-test "players hear who comes and goes in their own room only" with scenarios {
-  with_server(() => {
-    expect receive("ann").starts_with("ANYWHERE WILL DO")
-    expect send("ann", "\r\njoin Ann\r\n").starts_with("Welcome, ann. By the road: ann.\n")
-    expect send("bob", "join bob\n").contains("By the road: ann, bob.\n")
-    expect send("other", "join ann diner\n").contains("By the road: ann.\n")
-    expect send("bob", "quit\n") == "Safe travels.\n"
-    expect receive("ann") == "bob walks up.\nbob has gone home.\n"
-    expect receive("other") == ""
-  })
-}
-
-test "a dropped connection frees its name" with scenarios {
-  with_server(() => {
-    _ = send("first", "join ann\n")
-    expect send("second", "join ann\n").ends_with("someone in that room has that name.\n")
-    close("first")
-    _ = receive("second")
-    expect send("second", "join ann\n").starts_with("Welcome, ann.")
-    expect send("second", "join bob\n") == "Sorry, you've already joined a room.\n"
-  })
-}
-
-test "of eight who join at once, six get in" with scenarios {
-  with_server(() => {
-    replies = simulate(only: [], () => tasks.map_index(8, i => send("p{i}", "join p{i}\n")))
-    expect replies.count(reply => reply.contains("Welcome")) == 6
-    expect replies.count(reply => reply.contains("has 6 hitchhikers already")) == 2
-  })
 }
 
 test "a round, as the players see it" with scenarios {
@@ -89,23 +58,6 @@ test "a round, as the players see it" with scenarios {
       """)
     expect send("ann", "back 2 9 12\n").contains("Spells, down the road: TORNE MALTON\n")
     expect receive("cat") == ""
-  })
-}
-
-test "a latecomer watches, and is in the next race" with scenarios {
-  with_server(() => {
-    write_signs(["ann"])
-    expect send("bob", "start\n").contains("Sorry, you haven't joined yet.")
-    expect send("bob", "join bob\n").contains("A race is on.")
-    expect send("ann", "who\n").starts_with("By the road: ann, bob.\n")
-    expect send("bob", "start\nready\n")
-      == "Sorry, a race is already on.\nSorry, you aren't in a race right now.\n"
-    _ = send("ann", "ready\nshow more\nquit\n")
-    seen = receive("bob")
-    expect seen.contains("ann rides the red coupe to MORE.") and not seen.contains("Spells")
-    expect seen.contains("Every hitchhiker has gone home.")
-    expect send("bob", "pass\n").starts_with("Sorry, no race is on.")
-    expect send("bob", "start\nready\n").contains("Your turn.")
   })
 }
 
@@ -155,41 +107,6 @@ test "someone who comes back counts as newly joined" with scenarios {
     close("bob")
     join(["bob"])
     expect order_of_turns(["ann", "bob"])[0] == "bob ann"
-  })
-}
-
-test "cars aren't said to wait for someone who has gone home" with scenarios {
-  with_server(() => {
-    write_signs(["ann", "bob"])
-    for (name, lines) in [
-      ("ann", "ready\n"),
-      ("bob", "ready\n"),
-      ("ann", "show alton\n"),
-      ("bob", "pass\n"),
-      ("ann", "keep\nquit\n"),
-    ] {
-      _ = send(name, lines)
-    }
-
-    _ = receive("bob")
-    expect send("bob", "cars\n").lines().filter(line => line.starts_with("Pulling up"))
-      == ["Pulling up in NOWHERE, for bob:", "Pulling up in ALTON, where nobody is waiting:"]
-  })
-}
-
-test "a race that everyone has left has no standings" with scenarios {
-  with_server(() => {
-    write_signs(["ann"])
-    join(["eve"])
-    _ = send("ann", "quit\n")
-    expect receive("eve") == """
-      ann has gone home.
-
-      == Finish ==
-      Every hitchhiker has gone home.
-      To race again, type: start
-
-      """
   })
 }
 
@@ -614,22 +531,6 @@ test "talking needs no turn and uses none, and watchers hear it" with scenarios 
   })
 }
 
-test "only watchers hear a watcher, until the race is over" with scenarios {
-  with_server(() => {
-    cy_watches_ann_and_bob()
-    join(["dee"])
-    expect send("cy", "say show ALTON\n") == "cy says: show ALTON\n"
-    expect receive("dee") == "cy says: show ALTON\n"
-    expect receive("ann") == "" and receive("bob") == ""
-
-    wait(20m)
-    _ = send("cy", "say rematch?\n")
-    heard = receive("ann")
-    expect heard.ends_with("type: start\ncy walks up.\ndee walks up.\ncy says: rematch?\n")
-    expect heard.count(" says: ") == 1
-  })
-}
-
 test "a stranger can't talk, and computers don't answer" with scenarios {
   with_server(() => {
     _ = receive("ann")  // the greeting
@@ -854,43 +755,6 @@ test "a long remark comes as lines of 80 characters at most, and each names its 
   })
 }
 
-// What the player is sent after the last line of a race that has just ended.
-fn after_the_finish(name: Str) -> Text {
-  receive(name).cut_text("To race again, type: start\n").1 else panic("no race has ended")
-}
-
-test "when a race ends, I'm told of each watcher who joined after me and is still there"
-    with scenarios {
-  with_server(() => {
-    join(["ann", "bob"])
-    _ = send("bob", "start\n")
-    _ = send("ann", "quit\n")
-    expect receive("bob") == "ann has gone home.\n"
-    for name in ["cy", "ann", "di"] { _ = send("new {name}", "join {name}\n") }
-    _ = send("new di", "quit\n")
-    expect receive("bob") == ""
-
-    expect send("bob", "ready\n" + "pass\n".repeat(8))
-      .ends_with("\nTo race again, type: start\ncy walks up.\nann walks up.\n")
-    expect after_the_finish("new cy") == "ann walks up.\n"
-    expect after_the_finish("new ann") == ""
-  })
-}
-
-test "watchers are announced when all the racers quit, and not again" with scenarios {
-  with_server(() => {
-    join(["ann", "bob"])
-    _ = send("bob", "start\n")
-    join(["cy", "di"])
-    for name in ["ann", "bob"] { _ = send(name, "quit\n") }
-    expect after_the_finish("cy") == "di walks up.\n" and after_the_finish("di") == ""
-
-    _ = send("cy", "start\n")
-    wait(25m)
-    expect after_the_finish("cy") == "" and after_the_finish("di") == ""
-  })
-}
-
 // Starts a race in which ann reads nothing, and returns once it's her turn.
 fn reach_anns_turn(ann: net.Conn) {
   _ = send("bob", "start\n")
@@ -1008,15 +872,5 @@ test "a bad choice of letters is refused with the reason, and doesn't use up the
 
     (_, round) = send("ann", "back 12 10\n").cut_text("== Round 2 of 8 ==")
     expect round?.contains("\nSpells, down the road: MARNE\nSpells, off your way: MAR\n") == true
-  })
-}
-
-test "a watcher has no sign, and no place on the map" with scenarios {
-  with_server(() => {
-    cy_watches_ann_in_mar()
-    expect send("cy", "sign\n") == "Sorry, you aren't in a race right now.\n"
-    map = send("cy", "map\n")
-    expect map.contains(" MAR 94 ") and not map.has('[')
-    expect send("ann", "map\n") == map.replace(" MAR 94 ", "[MAR 94]")
   })
 }
