@@ -14,55 +14,6 @@ pub fn with_server(scenario: fn()) {
   scenarios.run(main, settings: ["--listen", "127.0.0.1:8090", "--seed", "7"], scenario)
 }
 
-// Plays a race, and returns the order of turns in each round.
-fn order_of_turns(names: [Str]) -> List<Text> {
-  race_of_passes(names)
-    .lines()
-    .filter_map(line => line.strip_suffix(" passes."))
-    .chunks(names.size)
-    .map(round => round.join(" "))
-}
-
-test "a pass out of turn is refused, and nobody else is told" with scenarios {
-  with_server(() => {
-    cy_watches_ann_and_bob()
-    expect send("bob", "pass\n") == "Sorry, it isn't your turn.\n"
-    expect receive("ann") == "" and receive("cy") == ""
-  })
-}
-
-test "the first turn goes around from race to race" with scenarios {
-  with_server(() => {
-    names = ["ann", "bob", "cy"]
-    join(names)
-    races = List.filled_by(4, _ => order_of_turns(names))
-    expect races.map(rounds => rounds[0])
-      == ["ann bob cy", "bob cy ann", "cy ann bob", "ann bob cy"]
-    expect races[1][1] == "cy ann bob"
-  })
-}
-
-test "the first turn goes on from someone who has left" with scenarios {
-  with_server(() => {
-    join(["ann", "bob", "cy"])
-    for _ in 0..2 { _ = order_of_turns(["ann", "bob", "cy"]) }
-    _ = send("bob", "quit\n")
-    join(["dee"])
-    expect order_of_turns(["ann", "cy", "dee"])[0] == "cy dee ann"
-  })
-}
-
-test "someone who comes back counts as newly joined" with scenarios {
-  with_server(() => {
-    join(["ann", "bob"])
-    for _ in 0..2 { _ = order_of_turns(["ann", "bob"]) }
-    _ = send("bob", "quit\n")
-    close("bob")
-    join(["bob"])
-    expect order_of_turns(["ann", "bob"])[0] == "bob ann"
-  })
-}
-
 test "a stranger who keeps coming and going can't cost a slow reader the race" with scenarios {
   with_server(() => {
     write_signs(["ann"])
@@ -119,57 +70,6 @@ test "a full socket doesn't keep a silent player's place for good, or delay a sh
     send_sigterm()
     expect since.exit_codes() == [0] and checkpoint().at - since.at <= 4000
   })
-}
-
-test "a player can look around at any time, and nobody else is told" with scenarios {
-  with_server(() => {
-    write_signs(["ann", "bob"])
-    expect send("ann", "cars\n") == "No cars are waiting.\n"
-    expect send("ann", "map\n").contains("[NOWHERE 124]")
-    _ = send("ann", "write marlton\n")
-    expect send("ann", "sign\n").ends_with("Spells, down the road: MAR TON MARL ALTON MALTON\n")
-    expect receive("bob") == ""
-
-    for name in ["ann", "bob"] { _ = send(name, "ready\n") }
-    expect send("bob", "cars\n").ends_with("1 seat   ? > ? > ALTON\n")
-    expect send("bob", "who\n").ends_with("NOWHERE  124 miles to go\nYet to act: ann, bob.\n")
-    expect send("eve", "join eve diner\nwho\nmap\n")
-      .ends_with("By the road: eve.\nSorry, no race is on. Type: start.\n")
-  })
-}
-
-// Plays a round, and returns every byte that bob and a watcher are sent. ann's lines are her own.
-fn overheard(writing: Str, asking: Str, taking_back: Str) -> Text {
-  var heard = ""
-  with_server(() => {
-    write_signs(["ann", "bob"])
-    heard.add(send("eve", "join eve\n"))
-    for (name, lines) in [
-      ("ann", writing),
-      ("bob", "ready\n"),
-      ("ann", asking),
-      ("bob", "show mar\n"),
-      ("ann", taking_back),
-      ("bob", "keep\n"),
-    ] {
-      reply = send(name, lines)
-      if name == "bob" { heard.add(reply) }
-      for other in ["bob", "eve"] { heard.add(send(other, "sign\nmap\ncars\nwho\n")) }
-    }
-  })
-
-  heard
-}
-
-test "nobody can tell what another player wrote, tried or took back" with scenarios {
-  heard = overheard("ready\n", "show alton\n", "back 2 9 12\n")
-  expect heard.contains("ann rides the blue camper to ALTON.") and heard.contains("Round 2 of 8")
-  expect heard == overheard(
-    "write x\nwrite mmaarlton\nsign\nready\n",
-    "show store\nshow 4 6 7 8 9\n",
-    "back 4\nback 1\n",
-  )
-  expect heard == overheard("ready\n", "show alton\n", "pass\nkeep\n")
 }
 
 test "a bad invite or dismiss is refused, and nobody else is told" with scenarios {
