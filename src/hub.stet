@@ -5,8 +5,9 @@ import rate_limit { Bucket, BucketLimit }
 import shared_state { SharedState, Table, Tx, Visitor }
 import tasks
 import ./command { RoomCommand }
+import ./notice { Notice }
 import ./refusal { Refusal }
-import ./room { Notice, Room }
+import ./room { Room }
 
 // Chatter is counted apart from all other notices, so that it never takes up their room.
 pub const max_outbox_size = 256 << 10  // A player who falls further behind is disconnected.

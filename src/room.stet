@@ -4,15 +4,12 @@ import random { Rng }
 import ./command { RoomCommand, Topic }
 import ./computer { Level }
 import ./narration { OpenSign }
+import ./notice { Notice, arrival_of, departure_of }
 import ./race { Event, Move, Race }
 import ./refusal { Refusal }
 import ./remark { Remark, has_only_rows_from }
 
 pub const max_members = 6
-
-// Lines for one person in the room, without the last line's ending. Chatter is remarks, and news of
-// who comes and goes between races. Anyone can cause any amount of it, so some may be skipped.
-pub data Notice { to: Text, text: Text, is_chatter: Bool = false }
 
 pub type Room {
   rng: Rng,
@@ -53,7 +50,7 @@ pub spec fn Room.has_racer(self, name: Str) -> Bool {
 
 // Whether the notice tells of an arrival, now that the race is over. A race makes no other chatter.
 spec fn Room.is_late_news(self, notice: Notice) -> Bool {
-  @race is none and notice.text.ends_with(" walks up.")
+  @race is none and any name in @members { notice.text == arrival_of(name) }
 }
 
 pub fn Room.join(edit self, name: Str) -> List<Notice> fails Refusal {
@@ -73,7 +70,7 @@ pub fn Room.join(edit self, name: Str) -> List<Notice> fails Refusal {
   if @members.has(name) { fail Refusal.name_taken }
   departure = @make_room()
   (arrival, advice) = if @race is none {
-    (@tell_everyone("{name} walks up."), "Once everyone is here, type: start")
+    (notice.chatter(@people(), arrival_of(name)), "Once everyone is here, type: start")
   } else {
     (List<Notice>(), "A race is on. You can watch it, and be in the next.")
   }
@@ -98,7 +95,7 @@ fn Room.make_room(edit self) -> List<Notice> fails Refusal {
   if @members.size < max_members { return [] }
   if @race is not none { fail Refusal.room_full }
   latest = @members.last_where(member => @computers.has(member)) else fail Refusal.room_full
-  @send_home(latest)
+  @dismiss(latest)
 }
 
 pub fn Room.leave(edit self, name: Str, now: MonotonicTime) -> List<Notice> {
@@ -111,23 +108,29 @@ pub fn Room.leave(edit self, name: Str, now: MonotonicTime) -> List<Notice> {
     }
   }
 
-  departure = @send_home(name)
+  @remove(name)
   if @people().is_empty() {
     self = Room { rng: @rng }  // The computers go too.
     return []
   }
 
-  edit race = @race else return departure
-  if race.view(name).own is none { return [] }  // They were only watching.
+  if @is_watching(name) { return [] }
+  edit race = @race else return notice.chatter(@people(), departure_of(name))
   events = race.leave(name)
-  departure + @carry_on(events, now)
+  notice.essential(@people(), departure_of(name)) + @carry_on(events, now)
 }
 
-fn Room.send_home(edit self, name: Str) -> List<Notice> {
+fn Room.remove(edit self, name: Str) {
   @next_in_line = @members[..@next_in_line].count(member => member != name)
   @members.retain(member => member != name)
   @computers.retain((each, _) => each != name)
-  @tell_everyone("{name} has gone home.")
+}
+
+fn Room.dismiss(edit self, name: Str) -> List<Notice> fails Refusal {
+  if @race is not none { fail Refusal.race_under_way }
+  if not @computers.has(name) { fail Refusal.no_such_computer }
+  @remove(name)
+  notice.chatter(@people(), departure_of(name))
 }
 
 pub fn Room.obey(edit self, name: Str, command: RoomCommand, now: MonotonicTime) -> List<Notice>
@@ -158,11 +161,7 @@ pub fn Room.obey(edit self, name: Str, command: RoomCommand, now: MonotonicTime)
     :look(topic) => [Notice { to: name, text: @look(name, topic) }]
     :say(typed) => @pass_on(name, remark.parse(typed))
     :invite(level) => @invite(level)
-    :dismiss(guest) => {
-      if @race is not none { fail Refusal.race_under_way }
-      if not @computers.has(guest) { fail Refusal.no_such_computer }
-      @send_home(guest)
-    }
+    :dismiss(guest) => @dismiss(guest)
     :start => {
       if @race is not none { fail Refusal.race_under_way }
       first = @pick_first_in_line()
@@ -186,10 +185,9 @@ fn Room.pass_on(self, speaker: Str, words: Remark) -> List<Notice> {
         and not (@is_racing_without(speaker) and @has_racer(person)))
   }
 
-  is_watching = @race is some(race) and race.view(speaker).own is none
-  listeners = if is_watching { @watchers() } else { @people() }
+  listeners = if @is_watching(speaker) { @watchers() } else { @people() }
   text = remark.quote(speaker, words)  // As one notice, its lines are sent or skipped together.
-  listeners.map(to => Notice { to, text, is_chatter: true })
+  notice.chatter(listeners, text)
 }
 
 fn Room.invite(edit self, level: Level) -> List<Notice> fails Refusal {
@@ -200,7 +198,7 @@ fn Room.invite(edit self, level: Level) -> List<Notice> fails Refusal {
   name = "{level.name}-{number}"
   @members.push(name)
   @computers[name] = level
-  @tell_everyone("{name} walks up.")
+  notice.chatter(@people(), arrival_of(name))
 }
 
 fn Room.pick_first_in_line(edit self) -> Size {
@@ -266,19 +264,17 @@ fn Room.carry_on(edit self, events: [Event], now: MonotonicTime) -> List<Notice>
   if @race is none { notices + @announce(watchers) } else { notices }
 }
 
-fn Room.watchers(self) -> List<Text> {
-  race = @race else return []
-  @people().filter(person => race.view(person).own is none)
-}
+fn Room.is_watching(self, name: Str) -> Bool { @race is some(race) and race.view(name).own is none }
+
+fn Room.watchers(self) -> List<Text> { @people().filter(person => @is_watching(person)) }
 
 // Tells each person of those newcomers who joined after they did.
 fn Room.announce(self, newcomers: [Text]) -> List<Notice> {
   people = @people()
   var notices = List<Notice>()
   for place, name in people {
-    if not newcomers.has(name) { continue }
-    for to in people[..place] {
-      notices.push(Notice { to, text: "{name} walks up.", is_chatter: true })
+    if newcomers.has(name) {
+      notices.append(notice.chatter(people[..place], arrival_of(name)))
     }
   }
 
@@ -358,10 +354,6 @@ fn Room.open_signs(self) -> List<OpenSign> {
     own = race.view(owner).own else panic("a computer is in every race that its room has")
     OpenSign { owner, letters: own.sign.letters }
   })
-}
-
-fn Room.tell_everyone(self, text: Str) -> List<Notice> {
-  @people().map(member => Notice { to: member, text, is_chatter: @race is none })
 }
 
 fn Room.people(self) -> List<Text> { @members.filter(member => not @computers.has(member)) }
