@@ -117,7 +117,7 @@ pub fn Room.leave(edit self, name: Str, now: MonotonicTime) -> List<Notice> {
   if @is_watching(name) { return [] }
   edit race = @race else return notice.chatter(@people(), departure_of(name))
   events = race.leave(name)
-  notice.essential(@people(), departure_of(name)) + @carry_on(events, now)
+  notice.essential(@people(), departure_of(name)) + @run_race(events, now)
 }
 
 fn Room.remove(edit self, name: Str) {
@@ -159,25 +159,16 @@ pub fn Room.obey(edit self, name: Str, command: RoomCommand, now: MonotonicTime)
 
   match command {
     :look(topic) => [Notice { to: name, text: @look(name, topic) }]
-    :say(typed) => @pass_on(name, remark.parse(typed))
+    :say(typed) => @say(name, remark.parse(typed))
     :invite(level) => @invite(level)
     :dismiss(guest) => @dismiss(guest)
-    :start => {
-      if @race is not none { fail Refusal.race_under_way }
-      first = @pick_first_in_line()
-      @race = Race(@members, @rng.next(), first)
-      @carry_on([:began], now)
-    }
-    :play(move) => {
-      edit race = @race else fail Refusal.no_race
-      events = race.play(name, move)
-      @carry_on(events, now)
-    }
+    :start => @start_race(now)
+    :play(move) => @play(name, move, now)
   }
 }
 
 // Nobody outside a race can have anything sent to those in it, so only watchers hear a watcher.
-fn Room.pass_on(self, speaker: Str, words: Remark) -> List<Notice> {
+fn Room.say(self, speaker: Str, words: Remark) -> List<Notice> {
   claim every person: Text {
     (any notice in result { notice.to == person })
       == (@members.has(person)
@@ -199,6 +190,19 @@ fn Room.invite(edit self, level: Level) -> List<Notice> fails Refusal {
   @members.push(name)
   @computers[name] = level
   notice.chatter(@people(), arrival_of(name))
+}
+
+fn Room.start_race(edit self, now: MonotonicTime) -> List<Notice> fails Refusal {
+  if @race is not none { fail Refusal.race_under_way }
+  first = @pick_first_in_line()
+  @race = Race(@members, @rng.next(), first)
+  @run_race([:began], now)
+}
+
+fn Room.play(edit self, name: Str, move: Move, now: MonotonicTime) -> List<Notice> fails Refusal {
+  edit race = @race else fail Refusal.no_race
+  events = race.play(name, move)
+  @run_race(events, now)
 }
 
 fn Room.pick_first_in_line(edit self) -> Size {
@@ -243,43 +247,53 @@ pub fn Room.keep_time(edit self, now: MonotonicTime) -> List<Notice> {
   if not @is_overdue(now) { return [] }
   edit race = @race else panic("only a race has a deadline")
   events = race.time_out()
-  @carry_on(events, now)
+  @run_race(events, now)
 }
 
-// Follows the events, and then the computers' moves, until the race needs a person or is over.
-fn Room.carry_on(edit self, events: [Event], now: MonotonicTime) -> List<Notice> {
+// Tells of the events, and then has the computers move, until the race needs a person or is over.
+fn Room.run_race(edit self, events: [Event], now: MonotonicTime) -> List<Notice> {
   claim not @waits_for_a_computer()
   claim every notice in result { not notice.is_chatter or @is_late_news(notice) }
 
-  watchers = @watchers()
-  var notices = @follow(events, now)
+  var notices = @narrate(events)
+  @set_deadline(events, now)
   while @next_computer() is some(name) {
     for move in @moves_of(name) {
-      edit race = @race else panic("only a computer's last move can end a race")
+      edit race = @race else panic("only a race has moves")
       outcome = race.play(name, move) catch _ { panic("a computer makes only fair moves") }
-      notices.append(@follow(outcome, now))
+      notices.append(@narrate(outcome))
+      @set_deadline(outcome, now)
     }
   }
 
-  if @race is none { notices + @announce(watchers) } else { notices }
+  if @race?.phase is some(:over) { notices + @end_race() } else { notices }
+}
+
+// Drops the race, and announces each watcher to those who joined before them.
+fn Room.end_race(edit self) -> List<Notice> {
+  people = @people()
+  var notices = List<Notice>()
+  for place, name in people {
+    if @is_watching(name) {
+      notices.append(notice.chatter(people[..place], arrival_of(name)))
+    }
+  }
+
+  @race = none
+  @deadline = none
+  notices
+}
+
+// The clock starts again at each event that calls on someone to act.
+fn Room.set_deadline(edit self, events: [Event], now: MonotonicTime) {
+  for event in events {
+    if event.time_allowed() is some(time) { @deadline = now + time }
+  }
 }
 
 fn Room.is_watching(self, name: Str) -> Bool { @race is some(race) and race.view(name).own is none }
 
 fn Room.watchers(self) -> List<Text> { @people().filter(person => @is_watching(person)) }
-
-// Tells each person of those newcomers who joined after they did.
-fn Room.announce(self, newcomers: [Text]) -> List<Notice> {
-  people = @people()
-  var notices = List<Notice>()
-  for place, name in people {
-    if newcomers.has(name) {
-      notices.append(notice.chatter(people[..place], arrival_of(name)))
-    }
-  }
-
-  notices
-}
 
 // The first computer that may act.
 fn Room.next_computer(self) -> Text? {
@@ -303,14 +317,14 @@ pub proof fn a_computer_knows_no_secrets(one: Room, other: Room, name: Str) {
   }
 }
 
-// Tells each person what has just happened, sets the next deadline, and drops a race that's over.
-fn Room.follow(edit self, events: [Event], now: MonotonicTime) -> List<Notice> {
+// Tells each person what has just happened.
+fn Room.narrate(self, events: [Event]) -> List<Notice> {
   claim every notice in result { not notice.is_chatter }
 
   // Each notice is worded from the view of the member who gets it, and the signs that are open.
   claim every notice in result {
-    old @race is some(race) and any event in events {
-      narration.describe(event, race.view(notice.to), (old self).open_signs()) == notice.text
+    @race is some(race) and any event in events {
+      narration.describe(event, race.view(notice.to), @open_signs()) == notice.text
     }
   }
 
@@ -324,15 +338,6 @@ fn Room.follow(edit self, events: [Event], now: MonotonicTime) -> List<Notice> {
         notices.push(Notice { to: member, text })
       }
     }
-  }
-
-  for event in events {
-    if event.time_allowed() is some(time) { @deadline = now + time }
-  }
-
-  if race.phase is :over {
-    @race = none
-    @deadline = none
   }
 
   notices
