@@ -1,5 +1,5 @@
 // Proves that a view keeps the race's secrets, by comparing two races that differ in nothing else.
-// Refusals are made from a view by `judge`, and all other words about a race in room.stet.
+// Refusals are made from a view by `judge`, and all other words about a race in room_racing.stet.
 part of race
 
 // Whether the races differ only in other people's signs, in the stops that drivers haven't
