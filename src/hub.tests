@@ -5,9 +5,7 @@ test "nothing is kept once everyone has left" {
   var state = Hub { rng: random.new(1) }, tx = Tx.for_test()
   for player in [ann, bob] { state.join(edit tx, player) }
   for player in [ann, bob] { state.leave(edit tx, player) }
-  expect state.rooms.is_empty()
-    and state.outboxes.is_empty()
-    and state.chatter_allowances.is_empty()
+  expect state.rooms.is_empty() and state.outboxes.is_empty()
 }
 
 test "nor are the computers, even in the middle of a race" {
@@ -29,7 +27,7 @@ test "the outbox of a player who reads nothing stops growing" {
   }
 
   expect state.take_outbox(ann)
-    == Outbox { text: "{page}\n{page}\nSorry, you fell too far behind.\n", is_last: true }
+    == Batch { text: "{page}\n{page}\nSorry, you fell too far behind.\n", is_last: true }
 }
 
 fn Hub.come_and_go(edit self, name: Str, visits: Int) {
@@ -42,7 +40,7 @@ fn Hub.come_and_go(edit self, name: Str, visits: Int) {
 }
 
 // ann reads nothing while a stranger comes and goes, before and after a race that bob gives up.
-fn unread_after(name: Str, visits: Int) -> Outbox {
+fn unread_after(name: Str, visits: Int) -> Batch {
   var state = Hub { rng: random.new(1) }, tx = Tx.for_test()
   for player in [ann, bob] { state.join(edit tx, player) }
   state.come_and_go(name, visits)

@@ -5,7 +5,8 @@ import tasks
 import server/config
 import server/listener
 import ./command
-import ./hub { Outbox, Player, Shared }
+import ./hub { Player, Shared }
+import ./outbox { Batch }
 import ./refusal { Refusal }
 import ./sender { Sender }
 
@@ -13,7 +14,7 @@ const max_line_size = 1024
 
 // While a player's socket is full, their lines are answered until the replies come to this much.
 // The rest then wait, so that typing ahead can't overflow the player's own outbox.
-const max_replies_size = hub.max_outbox_size - (32 << 10)
+const max_replies_size = outbox.max_essential_size - (32 << 10)
 const member_idle_timeout = 2h  // long enough to watch the slowest race in silence
 const greeting = "ANYWHERE WILL DO, a word race to the coast.\nType: join NAME [ROOM], or: help\n"
 const farewell = "Safe travels.\n"
@@ -22,7 +23,7 @@ pub const options: listener.Options = listener.Options {
   shutdown_timeout: 4s,
   idle_timeout: 5m,
   files_per_connection: 0,
-  memory_per_connection: 2 * (hub.max_outbox_size + hub.max_chatter_size),
+  memory_per_connection: 2 * (outbox.max_essential_size + outbox.max_chatter_size),
   limits: tasks.Limits { cpu: :per_slice(10s), memory: 4 << 20 },
 }
 
@@ -87,9 +88,9 @@ fn serve_member(edit connection: listener.Connection, take member: Member) -> Li
   var replies_size = 0  // how much the player's own lines have added to their outbox
   loop {
     if not sender.is_stalled() {
-      outbox = take_outbox(player)
-      sender.add(outbox.text)
-      if outbox.is_last { return sender.unsent }
+      batch = take_outbox(player)
+      sender.add(batch.text)
+      if batch.is_last { return sender.unsent }
       replies_size = 0
     }
 
@@ -135,7 +136,7 @@ fn reply(player: Player, lines: Str) {
   shared_state.change(Shared, (state, tx) => state.tell(edit tx, player, lines.trim_suffix("\n")))
 }
 
-fn take_outbox(player: Player) -> Outbox {
+fn take_outbox(player: Player) -> Batch {
   shared_state.change(Shared, (state, _) => state.take_outbox(player))
 }
 
