@@ -14,7 +14,9 @@ const max_line_size = 1024
 
 // While a player's socket is full, their lines are answered until the replies come to this much.
 // The rest then wait, so that typing ahead can't overflow the player's own outbox.
-const max_replies_size = outbox.max_essential_size - (32 << 10)
+const max_replies_size = outbox.max_essential_size - room_for_other_notices
+const room_for_other_notices = 32 << 10  // for what their race tells them in the meantime
+
 const member_idle_timeout = 2h  // long enough to watch the slowest race in silence
 const greeting = "ANYWHERE WILL DO, a word race to the coast.\nType: join NAME [ROOM], or: help\n"
 const farewell = "Safe travels.\n"
@@ -28,6 +30,7 @@ pub const options: listener.Options = listener.Options {
 }
 
 type Outcome = stay | quit
+type SendOutcome = sent | sent_with_replies_waiting | quit
 
 // However the connection ends, its Member is dropped, which takes the player out of their room.
 unique type Member { player: Player } cleanup leave(player)
@@ -85,33 +88,50 @@ fn admit(edit connection: listener.Connection) -> Member? {
 fn serve_member(edit connection: listener.Connection, take member: Member) -> List<u8> {
   player = member.player
   var sender = Sender(patience: member_idle_timeout)
-  var replies_size = 0  // how much the player's own lines have added to their outbox
   loop {
+    batch = take_outbox(player)
+    sender.add(batch.text)
+    if batch.is_last { return sender.unsent }
+    match send_while_answering(edit connection, edit sender, player) {
+      :sent => {
+        line = next_line(edit connection, player) else continue
+        if answer(player, line) is :quit { break }
+      }
+      :sent_with_replies_waiting => {}  // They go first, as the next read may end the connection.
+      :quit => break
+    }
+  }
+
+  concat([sender.unsent, take_outbox(player).text, farewell])
+}
+
+// Sends what the sender has, and answers the lines that arrive while the socket is too full for it.
+fn send_while_answering(
+  edit connection: listener.Connection,
+  edit sender: Sender,
+  player: Player,
+) -> SendOutcome {
+  var replies_size = 0  // how much those lines have added to the player's outbox
+  while replies_size < max_replies_size {
+    sender.send_until_line(edit connection, max_line_size)
     if not sender.is_stalled() {
-      batch = take_outbox(player)
-      sender.add(batch.text)
-      if batch.is_last { return sender.unsent }
-      replies_size = 0
+      return if replies_size == 0 { :sent } else { :sent_with_replies_waiting }
     }
 
-    if replies_size < max_replies_size {
-      sender.send_until_line(edit connection, max_line_size)
-    } else {
-      sender.send_all(connection)
-    }
-
-    if replies_size > 0 and not sender.is_stalled() { continue }  // There's room for them now.
-
-    connection.mark_idle()
-    line = connection.read_line_or(max_line_size, player.notify(), () => outbox_size(player) > 0)
-      else continue
+    line = next_line(edit connection, player) else continue
     size_before = outbox_size(player)
-    if answer(player, line) is :quit {
-      return concat([sender.unsent, take_outbox(player).text, farewell])
-    }
-
+    if answer(player, line) is :quit { return :quit }
     replies_size += outbox_size(player) - size_before
   }
+
+  sender.send_all(connection)
+  :sent_with_replies_waiting
+}
+
+// Waits for a line. Returns none if there's something in the player's outbox first.
+fn next_line(edit connection: listener.Connection, player: Player) -> List<u8>? {
+  connection.mark_idle()
+  connection.read_line_or(max_line_size, player.notify(), () => outbox_size(player) > 0)
 }
 
 // Any reply goes to the player's outbox, behind what's already waiting there.
