@@ -1,10 +1,7 @@
 // Measures how well the built server's computers play, and how long they keep anyone waiting.
-// The program's path is in PROGRAM, and a free port is in PORT.
-import exec
 import net
-import settings
 import tasks
-import server/listener
+import ./harness { Client, Server }
 
 const race_count = 1000
 const busy_rooms = 10
@@ -13,25 +10,20 @@ const busy_rooms = 10
 data Outcome { finish: List<Text>, slowest: Duration }
 
 fn main() {
-  program = Env.get("PROGRAM") else panic("PROGRAM isn't set")
-  port = settings.port("PORT") else panic("PORT isn't set")
-  command = exec.any_program(program, ["--listen", "127.0.0.1:{port}", "--seed", "1"])
-  :started(server) = exec.start(command, exec.Start { output: :pipe, error: :inherit })
-    else panic("the server didn't start")
-  if Exec.stream(server, :output)?.next() is none { panic("the server didn't start") }
-
-  races = host(port, "match", "invite easy\ninvite sharp\n", race_count)
+  server = Server.start(seed: 1)
+  races = host(server.port, "match", "invite easy\ninvite sharp\n", race_count)
   wins = races.count(race => race.finish.has("sharp-2 wins!"))
   arrivals = races.count(race => race.finish.any(line => is_arrival(line, "sharp-2")))
   Console.print("of {race_count} races, sharp-2 won {wins} and reached the coast in {arrivals}")
   if wins * 100 < race_count * 70 { panic("the sharp computer wins too seldom") }
   if arrivals * 100 < race_count * 20 { panic("the sharp computer reaches the coast too seldom") }
 
-  rooms = tasks.map_index(busy_rooms, room => host(port, "{room}", "invite sharp\n".repeat(5), 50))
+  rooms =
+    tasks.map_index(busy_rooms, room => host(server.port, "{room}", "invite sharp\n".repeat(5), 50))
   slowest = rooms.flat_map(room => room.map(race => race.slowest)).max() else panic("no race ran")
   Console.print("with five sharp ones in each of {busy_rooms} rooms, a reply took up to {slowest}")
   if slowest > 250ms { panic("a reply took too long") }
-  if exec.stop(server, :term, 10s) is not :exited(0) { panic("the server didn't stop cleanly") }
+  server.stop()
 }
 
 fn is_arrival(line: Str, name: Str) -> Bool {
@@ -40,39 +32,27 @@ fn is_arrival(line: Str, name: Str) -> Bool {
 
 // Plays races in a room of its own, as a person who only passes.
 fn host(port: net.Port, room: Str, invitations: Str, races: Size) -> List<Outcome> {
-  socket = net.connect("127.0.0.1", port)
-  var connection = listener.wrap_outgoing(socket.id(), 50s)
-  connection.send("join ann {room}\n{invitations}")
+  var client = Client.connect(port)
+  client.send("join ann {room}\n{invitations}")
 
   // A server that's flat out serves its rooms before it lets anyone else in. So that the rooms do
   // race at once, and the clock is only on their replies, everyone gets in first.
-  while not connection.read_line(256).starts_with("Welcome") {}
+  _ = client.read_until(["Welcome"])
   _ = tasks.sleep(200ms)
-  List.filled_by(races, _ => sit_out_a_race(edit connection))
+  List.filled_by(races, _ => sit_out_a_race(edit client))
 }
 
-fn sit_out_a_race(edit connection: listener.Connection) -> Outcome {
+fn sit_out_a_race(edit client: Client) -> Outcome {
   var slowest = 0s, typed = "start\nready\n"
   loop {
     asked_at = Clock.monotonic()
-    connection.send(typed)
-    reply = read_reply(edit connection)
+    client.send(typed)
+    reply = client.read_until(["Your turn.", "To race again"])
     slowest = max(slowest, Clock.monotonic() - asked_at)
     if reply.find("== Finish ==") is some(at) {
       return Outcome { finish: copy reply[at..], slowest }
     }
 
     typed = "pass\n"
-  }
-}
-
-// Reads as far as the next line that asks the person for something after their sign.
-fn read_reply(edit connection: listener.Connection) -> List<Text> {
-  var lines = List<Text>()
-  loop {
-    line = connection.read_line(256).utf8_lossy()
-    if line.starts_with("Sorry,") { panic("a fair command was refused: {line}") }
-    if line.starts_with("Your turn.") or line.starts_with("To race again") { return lines }
-    lines.push(line)
   }
 }
