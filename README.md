@@ -82,7 +82,7 @@ An easy one hides three nearby towns in its sign, and doesn't look ahead. A shar
 of towns to the coast, and weighs each round's cars. In 1,000 races on different maps, between one
 of each and a person who only passes, the sharp one **won outright in 99.8%** and **reached the
 coast in 97.8%**. With ten rooms of five sharp ones all racing flat out, the slowest reply took
-about 7 ms. test/computers.stet measures all three on the built server.
+about 7 ms. test/computer_skill_and_speed.stet measures all three on the built server.
 
 ## What's proved
 

@@ -1,4 +1,5 @@
-// Has a stranger come and go flat out on the built server, beside a player who isn't reading.
+// Checks that ann, who reads nothing while a stranger comes and goes flat out, keeps her place and
+// can race. Most of the news is skipped, so it doesn't fill her socket.
 import net
 import ./harness { Client, Server }
 

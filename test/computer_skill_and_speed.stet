@@ -1,4 +1,5 @@
-// Measures how well the built server's computers play, and how long they keep anyone waiting.
+// Checks that a sharp computer wins and reaches the coast often enough, and that rooms full of them
+// keep nobody waiting for long. It prints the figures that README.md gives.
 import net
 import tasks
 import ./harness { Client, Server }

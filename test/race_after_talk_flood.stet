@@ -1,11 +1,13 @@
-// Has four people talk flat out on the built server, in the longest lines, while ann reads nothing.
+// Checks that remarks arrive whole when four people talk flat out, in the longest lines, and that
+// ann, who reads nothing meanwhile, still gets her turn. Most remarks are skipped, so they don't
+// fill her socket.
 import net
 import tasks
 import ./harness { Client, Server }
 
 const talkers = 4
 const bursts = 200
-const burst_size = 50  // 40,000 remarks in all, or 8 MB, which is more than a real socket holds
+const burst_size = 50  // 40,000 remarks in all, of which a listener is sent only a few dozen
 const words = "x".repeat(200)
 
 fn main() {

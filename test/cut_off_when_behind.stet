@@ -1,4 +1,5 @@
-// Has five people race on the built server without reading, until all their outboxes are full.
+// Checks that five people who race without reading are cut off in the end, each with at least
+// 256 KiB still to read apart from remarks, and that their full outboxes don't stop the race.
 import ./harness { Client, Server }
 
 const laggard_count = 5

@@ -1,4 +1,5 @@
-// Plays many full rooms at once against the built server, with the longest names and signs.
+// Checks that many full rooms can race at once, with the longest names and signs. Everyone in a
+// room has to be told the same result, in which the nearest to the coast wins.
 import net
 import tasks
 import ./harness { Client, Server }
