@@ -130,32 +130,21 @@ test "a race ends just when someone reaches the coast, or the eighth round's car
   }
 }
 
-fn random_move(race: Race, hitchhiker: Hitchhiker, edit rng: Rng) -> Move {
-  Hitchhiker { town, sign } = hitchhiker
-  match race.phase {
-    :writing | :over => :ready
-    :asking => {
-      ahead = sign.spelled_towns(race.map.towns).filter(other => town.leads_to(other))
-      :show((rng.choice(ahead.first_items(2)) else return :pass).name)
-    }
-    :taking_back => {
-      crossed = List.filled_by(sign.letters.size, i => i).filter(i => sign.is_crossed[i])
-      :take_back(rng.sample(crossed, 3))
-    }
-  }
-}
-
 test "in a whole race, people move only in cars, and get three letters back per request" (
   seed: u64,
 ) {
-  var race = Race(List.filled_by(6, i => "p{i}"), seed), rng = random.stream(seed, 1)
+  var race = Race(List.filled_by(6, i => "p{i}"), seed), rng = random.stream(seed, each(1, 2))
   var owed = Set<Text>()
   while race.phase is not :over {
     before = copy race
     actor = before.awaited[0]
-    move = random_move(before, before.at(actor), edit rng)
+    move = bot.next_move(before.view(actor), edit rng)
     if move is :show(_) { owed.add(actor) }
-    _ = if rng.below(40) == 0 { race.leave("p{rng.below(6)}") } else { race.play(actor, move) }
+    _ = if rng.below(40) == 0 {
+      race.leave("p{rng.below(6)}")
+    } else {
+      race.play(actor, move) catch :too_few_towns { continue }
+    }
 
     var departures = List<Town>()
     for name, now in race.hitchhikers {
