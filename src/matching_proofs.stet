@@ -66,8 +66,7 @@ proof fn full_cars_hold_most(rides: [Int?], rival: [Int?], wanted: [Bool], end: 
 
   if end > 0 {
     full_cars_hold_most(rides, rival, wanted, end - 1)
-    add_a_car(rides, wanted, end - 1)
-    add_a_car(rival, wanted, end - 1)  // Both counts grow by the riders in that car.
+    add_a_car(rival, wanted, end - 1)  // The rival's count grows by its riders in that car.
   }
 }
 

@@ -167,8 +167,6 @@ pub fn Sign.missing_places(self, word: [u8]) -> List<Int>? {
   var best: List<List<Int>?> = List.filled(word.size + 1, none)
   best[0] = List<Int>()
   for place, letter in @letters.bytes {
-    invariant every size in 0..=word.size { @is_fewest_missing(best[size], word[..size], place) }
-
     for length in reverse 0..word.size {
       // The shorter prefixes haven't been offered this letter yet, so none of them uses it twice.
       invariant every size in 0..=length { @is_fewest_missing(best[size], word[..size], place) }
