@@ -44,19 +44,21 @@ spec fn Hub.keeps_leeway(self, before: Hub, exception: Player) -> Bool {
 pub fn Hub.join(edit self, edit tx: Tx, player: Player) fails Refusal {
   claim @keeps_leeway(old self, player)
 
+  now = Clock.monotonic()
   if not @rooms.has(player.room) { @rooms.put(player.room, Room(@rng.next())) }
   notices = @rooms.at_to_edit(player.room).join(player.name)
-  @outboxes.put(player, Outbox(Clock.monotonic()))
-  @deliver(edit tx, player.room, notices)
+  @outboxes.put(player, Outbox(now))
+  @deliver(edit tx, player.room, notices, now)
 }
 
 pub fn Hub.leave(edit self, edit tx: Tx, player: Player) {
   // A racer's leaving is part of the race, and they can only do it once.
   claim (old @rooms).at(player.room).has_racer(player.name) or @keeps_leeway(old self, player)
 
+  now = Clock.monotonic()
   @outboxes.remove(player)
-  notices = @rooms.at_to_edit(player.room).leave(player.name, Clock.monotonic())
-  @deliver(edit tx, player.room, notices)
+  notices = @rooms.at_to_edit(player.room).leave(player.name, now)
+  @deliver(edit tx, player.room, notices, now)
   if @rooms.at(player.room).members.is_empty() { @rooms.remove(player.room) }
 }
 
@@ -71,8 +73,9 @@ pub fn Hub.obey(edit self, edit tx: Tx, player: Player, command: RoomCommand) fa
     }
   }
 
-  notices = @rooms.at_to_edit(player.room).obey(player.name, command, Clock.monotonic())
-  @deliver(edit tx, player.room, notices)
+  now = Clock.monotonic()
+  notices = @rooms.at_to_edit(player.room).obey(player.name, command, now)
+  @deliver(edit tx, player.room, notices, now)
 }
 
 // Moves on each race that has waited too long for a player, until the server stops.
@@ -93,14 +96,15 @@ pub fn keep_time() {
 
 fn Hub.hurry(edit self, edit tx: Tx, room_name: Str) {
   edit room = @rooms.get_to_edit(room_name) else return  // Its last member may have just left.
-  notices = room.keep_time(Clock.monotonic())
-  @deliver(edit tx, room_name, notices)
+  now = Clock.monotonic()
+  notices = room.keep_time(now)
+  @deliver(edit tx, room_name, notices, now)
 }
 
 pub fn Hub.tell(edit self, edit tx: Tx, player: Player, text: Str) {
   claim @keeps_leeway(old self, player)
 
-  @deliver(edit tx, player.room, [Notice { to: player.name, text }])
+  @deliver(edit tx, player.room, [Notice { to: player.name, text }], Clock.monotonic())
 }
 
 pub fn Hub.outbox_size(self, player: Player) -> Size { @outboxes.at(player).text.size }
@@ -109,7 +113,7 @@ pub fn Hub.take_outbox(edit self, player: Player) -> Batch {
   @outboxes.at_to_edit(player).take_batch()
 }
 
-fn Hub.deliver(edit self, edit tx: Tx, room_name: Str, notices: [Notice]) {
+fn Hub.deliver(edit self, edit tx: Tx, room_name: Str, notices: [Notice], now: MonotonicTime) {
   claim every player: Player {
     (player.room == room_name
         and any notice in notices { notice.to == player.name and not notice.is_chatter })
@@ -120,7 +124,6 @@ fn Hub.deliver(edit self, edit tx: Tx, room_name: Str, notices: [Notice]) {
     player.room == room_name or @outboxes.get(player) == (old @outboxes).get(player)
   }
 
-  now = Clock.monotonic()
   for notice in notices {
     player = Player { room: room_name, name: notice.to }
     if @outboxes.at(player).skips(notice, now) { continue }

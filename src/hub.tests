@@ -23,7 +23,7 @@ test "the outbox of a player who reads nothing stops growing" {
   _ = state.take_outbox(ann)
   page = "x".repeat(160_000)
   for _ in 0..4 {
-    state.deliver(edit tx, "layby", [Notice { to: "ann", text: page }])
+    state.deliver(edit tx, "layby", [Notice { to: "ann", text: page }], Clock.monotonic())
   }
 
   expect state.take_outbox(ann)
