@@ -38,12 +38,10 @@ gives. *Chatter* is remarks, and news of who comes and goes between races.
 
 ### Signs and cars
 
-- A sign has to spell at least three towns when it's written. Whoever writes none keeps a spare
-  sign, which lists the first three towns down one road.
+- Whoever writes no sign keeps a spare one, which lists the first three towns down one road.
 - Three cars, with one or two seats each, pull up in each town that has a hitchhiker, and at least
-  one takes each road out. A car has two or three stops ahead, or fewer if the coast comes first,
-  so a car that's one road from the coast has no secret. It picks nobody up along the way.
-- The server picks each rider's car, so as to seat as many as it can.
+  one takes each road out. A car has at least two stops ahead, unless the coast comes first, so a
+  car that's one road from the coast has no secret. It picks nobody up along the way.
 - A player may show a town that's off their way. No car takes them, but they get letters back.
 - The same seed and commands give the same race.
 
@@ -55,18 +53,15 @@ gives. *Chatter* is remarks, and news of who comes and goes between races.
   again counts as newly joined, and a room that has emptied starts afresh.
 - The other turns follow in order of joining, going around. The first turn moves on by one player
   each round, passing over anyone who has left.
-- Whoever passes their turn loses no letters and gets none back, and everyone is told. A late `pass`
-  that lands on their next turn gives that one up too.
-- Players have 5 minutes to write, 60 seconds for a turn, and 90 seconds to take letters back.
-  Whoever is late loses that chance and keeps their sign as it is, and everyone is told.
+- Everyone is told when a player passes or runs out of time. Whoever is late loses that chance and
+  keeps their sign as it is. A late `pass` that lands on their next turn gives that one up too.
 
 ### Rooms and watchers
 
 - Rooms have no passwords. Anyone may join one that has fewer than six members, and anyone in it may
-  start a race, or invite or dismiss a computer.
-- Whoever joins during a race watches it, and `who` lists them. However it ends, its last line is
-  followed by `NAME walks up.` for each watcher who joined after I did and is still there, in order
-  of joining.
+  invite or dismiss a computer.
+- `who` lists the watchers. However a race ends, its last line is followed by `NAME walks up.` for
+  each watcher who joined after I did and is still there, in order of joining.
 - Leaving or losing the connection gives up the race, and any ride just asked for. Nothing is
   saved, so a restart ends every race.
 
@@ -78,15 +73,13 @@ gives. *Chatter* is remarks, and news of who comes and goes between races.
   it becomes one space. If what's left isn't 1 to 200 printable ASCII characters, the speaker alone
   is told so.
 - A long remark is broken at the last space that lets a line fit, which is dropped, or else after
-  the line's 80th character. A listener gets all of its lines together, or none.
+  the line's 80th character.
 - No remark is kept for those who join later, and computers neither hear nor answer.
 
 ### Connections
 
 - A line of over 1,024 bytes closes a connection. Before `join`, so does a line that's no command,
   or 5 minutes of silence, and `say` is refused as `start` is, whatever follows it.
-- A connection is closed if a message other than chatter is due when 256 KiB of those are waiting on
-  the server.
 - What I type counts at once, whatever has filled my socket. Once 224 KiB of replies to it are
   waiting on the server, the rest waits until I read.
 
@@ -99,7 +92,7 @@ gives. *Chatter* is remarks, and news of who comes and goes between races.
 - Whoever joins an empty room is told how to invite one. A bad level gets "invite whom?", even
   during a race, and `invite` in a full room isn't advised to try another, as `join` is.
 - Between races, a person who joins a full room displaces the computer that was invited last.
-- The computers go when the last person does. If only watchers remain, they play the race out.
+- If the only people left are watchers, the computers play the race out.
 - A computer acts as soon as it may. With five sharp ones in a race, no reply in any room takes over
   a quarter of a second.
 - When it can, it takes letters back so as to spell a town up to three roads ahead.
